@@ -1,0 +1,126 @@
+// Sounds, and what a sound change does to a spelling. Each letter stands for one sound.
+
+pub type Spelling = List<Char> where it.size > 0
+
+pub fn is_vowel(sound: Char) -> Bool {
+  sound is 'a' | 'e' | 'i' | 'o' | 'u' | 'à'..='æ' | 'è'..='ï' | 'ò'..='ö' | 'ø'..='ü'
+}
+
+// Where in a word a sound has to be for a change to affect it.
+pub table Place    | wording: Str {
+  anywhere         | "everywhere"
+  first            | "at the start"
+  last             | "at the end"
+  between_vowels   | "between vowels"
+  before_e_or_i    | "before e or i"
+  before_m_or_n    | "before m or n"
+  before_vowel     | "before a vowel"
+  before_consonant | "before a consonant"
+  after_vowel      | "after a vowel"
+  after_consonant  | "after a consonant"
+  first_vowel      | "as first vowel"
+  later_vowel      | "as a later vowel"
+  weak_ending      | "as a weak ending"
+}
+
+// A word of one letter has no start or end, so that it can't lose that letter.
+fn Place.matches(self, word: [Char], at: Size) -> Bool {
+  require at < word.size
+
+  has_previous = at > 0
+  has_next = at + 1 < word.size
+  match self {
+    :anywhere => true
+    :first => has_next and not has_previous
+    :last => has_previous and not has_next
+    :between_vowels =>
+      has_previous and has_next and is_vowel(word[at - 1]) and is_vowel(word[at + 1])
+    :before_e_or_i => has_next and word[at + 1] is 'e' | 'i'
+    :before_m_or_n => has_next and word[at + 1] is 'm' | 'n'
+    :before_vowel => has_next and is_vowel(word[at + 1])
+    :before_consonant => has_next and not is_vowel(word[at + 1])
+    :after_vowel => has_previous and is_vowel(word[at - 1])
+    :after_consonant => has_previous and not is_vowel(word[at - 1])
+    :first_vowel => not word[..at].any(is_vowel)
+    :later_vowel => word[..at].any(is_vowel)
+    :weak_ending => not has_next and word[..at].any(is_vowel)
+  }
+}
+
+pub type Outcome = lost | one(Char) | two(Char, Char)
+
+// A sound can be lost only in a place that has another sound beside it.
+pub data Change { from: Char, to: Outcome, place: Place }
+  where not (to is :lost and place is :anywhere | :first_vowel)
+
+pub Change is Shown {
+  fn text(self) -> Text {
+    match @to {
+      :lost => "{@from} lost {@place.wording}"
+      :one(sound) => "{@from} → {sound} {@place.wording}"
+      :two(first, second) => "{@from} → {first}{second} {@place.wording}"
+    }
+  }
+}
+
+fn Change.affects(self, word: [Char], at: Size) -> Bool {
+  require at < word.size
+
+  word[at] == @from and @place.matches(word, at)
+}
+
+pub fn Change.matches(self, word: [Char]) -> Bool {
+  claim result == any at in 0..word.size { @affects(word, at) }
+
+  for at in 0..word.size {
+    if @affects(word, at) { return true }
+  }
+
+  false
+}
+
+// What the first `count` sounds of a word become.
+spec fn Change.shifted(self, word: [Char], count: Int) -> [Char] {
+  if not 0 < count <= word.size { return [] }
+  earlier = @shifted(word, count - 1)
+  if not @affects(word, count - 1) { return earlier + [word[count - 1]] }
+  match @to {
+    :lost => earlier
+    :one(only) => earlier + [only]
+    :two(first, second) => earlier + [first, second]
+  }
+}
+
+// Every sound is judged by the word as it was, so a change never feeds on its own results.
+pub fn Change.apply(self, word: Spelling) -> Spelling {
+  claim result == @shifted(word, word.size)
+  claim if not @matches(word) { result == word }
+
+  var changed = List<Char>()
+  for at, sound in word {
+    invariant changed == @shifted(word, at)
+    invariant changed.size > 0 or every done in 0..at { @to is :lost and @affects(word, done) }
+
+    if not @affects(word, at) {
+      changed.push(sound)
+      continue
+    }
+
+    match @to {
+      :lost => {}
+      :one(only) => changed.push(only)
+      :two(first, second) => changed.extend([first, second])
+    }
+  }
+
+  // No word wears away: no place where a sound can be lost holds both its first and last sounds.
+  prove not (@to is :lost and @affects(word, 0) and @affects(word, word.size - 1))
+  prove changed.size > 0
+  changed
+}
+
+pub fn written(spelling: [Char]) -> Text {
+  var text = ""
+  for sound in spelling { text.push_char(sound) }
+  text
+}
