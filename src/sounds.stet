@@ -23,9 +23,32 @@ pub table Place    | wording: Str {
   weak_ending      | "as a weak ending"
 }
 
-// A word of one letter has no start or end, so that it can't lose that letter.
+// What each place means. A word of one letter has no start or end, so that it can't lose that
+// letter.
+spec fn Place.holds(self, word: [Char], at: Int) -> Bool {
+  previous = word.get(at - 1)
+  next = word.get(at + 1)
+  follows_syllable = any earlier in 0..at { word.get(earlier) is some(sound) and is_vowel(sound) }
+  match self {
+    :anywhere => true
+    :first => at == 0 and word.size > 1
+    :last => at == word.size - 1 and word.size > 1
+    :between_vowels => previous is some(a) and is_vowel(a) and next is some(b) and is_vowel(b)
+    :before_e_or_i => next == 'e' or next == 'i'
+    :before_m_or_n => next == 'm' or next == 'n'
+    :before_vowel => next is some(sound) and is_vowel(sound)
+    :before_consonant => next is some(sound) and not is_vowel(sound)
+    :after_vowel => previous is some(sound) and is_vowel(sound)
+    :after_consonant => previous is some(sound) and not is_vowel(sound)
+    :first_vowel => not follows_syllable
+    :later_vowel => follows_syllable
+    :weak_ending => at == word.size - 1 and follows_syllable
+  }
+}
+
 fn Place.matches(self, word: [Char], at: Size) -> Bool {
   require at < word.size
+  claim result == @holds(word, at)
 
   has_previous = at > 0
   has_next = at + 1 < word.size
@@ -83,7 +106,8 @@ pub fn Change.matches(self, word: [Char]) -> Bool {
 spec fn Change.shifted(self, word: [Char], count: Int) -> [Char] {
   if not 0 < count <= word.size { return [] }
   earlier = @shifted(word, count - 1)
-  if not @affects(word, count - 1) { return earlier + [word[count - 1]] }
+  sound = word[count - 1]
+  if sound != @from or not @place.holds(word, count - 1) { return earlier + [sound] }
   match @to {
     :lost => earlier
     :one(only) => earlier + [only]
@@ -91,9 +115,11 @@ spec fn Change.shifted(self, word: [Char], count: Int) -> [Char] {
   }
 }
 
+pub spec fn Change.applied(self, word: [Char]) -> [Char] { @shifted(word, word.size) }
+
 // Every sound is judged by the word as it was, so a change never feeds on its own results.
 pub fn Change.apply(self, word: Spelling) -> Spelling {
-  claim result == @shifted(word, word.size)
+  claim result == @applied(word)
   claim if not @matches(word) { result == word }
 
   var changed = List<Char>()

@@ -1,0 +1,60 @@
+// A word as one village says it, with the history of how it got that way.
+import ./chart { Site }
+import ./sounds { Change, Spelling }
+
+pub type Cause = changed(Change) | borrowed(lender: Site)
+
+// Something that happened to a word in the village at `site`.
+pub data Step { year: Int, site: Site, cause: Cause }
+
+pub type Word {
+  pub readonly ancestor: Spelling,
+  pub readonly history: List<Step>,
+  pub readonly spelling: Spelling,
+}
+  // Replaying the history from the ancestor gives exactly the present spelling.
+  claim @spelling == replayed(@ancestor, @history)
+
+// A borrowed word is taken just as the lender says it, so only a sound change alters a spelling.
+spec fn replayed(ancestor: [Char], steps: [Step]) -> [Char] {
+  last = steps.last() else return ancestor
+  earlier = replayed(ancestor, steps[..steps.size - 1])
+  if last.cause is :changed(change) { change.applied(earlier) } else { earlier }
+}
+
+pub fn Word.new(ancestor: Spelling) -> Word { Word { ancestor, history: [], spelling: ancestor } }
+
+// The history lists a change only if it matched the word.
+pub fn Word.undergo(edit self, change: Change, site: Site, year: Int) {
+  claim @spelling == change.applied(old @spelling) and @ancestor == old @ancestor
+
+  if change.matches(@spelling) { @history.push(Step { year, site, cause: :changed(change) }) }
+  @spelling = change.apply(@spelling)
+}
+
+// Returns the word as the borrower has it. It brings its history along.
+pub fn Word.lent(self, lender: Site, borrower: Site, year: Int) -> Word {
+  claim result.spelling == @spelling and result.ancestor == @ancestor
+
+  Word { ..self, history: @history + [Step { year, site: borrower, cause: :borrowed(lender) }] }
+}
+
+// Returns the ancestor, and then the spelling after each step of the history.
+pub fn Word.stages(self) -> List<Spelling> {
+  claim result.size == @history.size + 1
+  claim every done in 0..result.size { result[done] == replayed(@ancestor, @history[..done]) }
+  claim result[@history.size] == @spelling
+
+  var stages: List<Spelling> = [@ancestor]
+  for done, step in @history {
+    invariant stages.size == done + 1
+    invariant every at in 0..=done { stages[at] == replayed(@ancestor, @history[..at]) }
+
+    stages.push(match step.cause {
+      :changed(change) => change.apply(stages[done])
+      :borrowed(_) => stages[done]
+    })
+  }
+
+  stages
+}
