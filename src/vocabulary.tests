@@ -1,0 +1,45 @@
+import ./sounds { written }
+
+fn pairs(entries: [Entry]) -> List<Text> {
+  entries.map(entry => "{entry.meaning}={written(entry.spelling)}")
+}
+
+fn numbered_lines(count: Int) -> Text { List.filled_by(count, n => "thing {n} = ka").join("\n") }
+
+test "a hundred different words are invented, and a seed repeats them" (seed: Int) {
+  var rng = random.new(seed), again = random.new(seed)
+  entries = complete([], edit rng)
+  expect Set.of(entries.map(entry => entry.meaning)).size == 100
+  expect Set.of(entries.map(entry => entry.spelling)).size == 100
+  expect entries.all(entry => entry.spelling.all(is_letter))
+  expect entries == complete([], edit again)
+}
+
+test "a file has meanings with words, bare words, comments and blank lines" {
+  text = "\u{feff}# Latin\r\nWater = AQUA\r\n\r\n  harbor \nblack drink=cafe\u{301}"
+  expect pairs(parse(text)) == ["water=aqua", "harbor=harbor", "black drink=café"]
+}
+
+test "supplied words are all kept, and no meaning is there twice" {
+  supplied = parse(each("", "goodbye = vale\ncomet = stella", numbered_lines(each(99, 100))))
+  var rng = random.new(1)
+  entries = complete(supplied, edit rng)
+  expect entries[..supplied.size] == supplied
+  expect Set.of(entries.map(entry => entry.meaning)).size == 100
+}
+
+test "a bad line is refused, with its number" {
+  expect parse("a\n\nfish =") fails BadLine { number: 3, mistake: :no_letters }
+  expect parse("= ika") fails BadLine { number: 1, mistake: :no_meaning }
+  expect parse("fish ika") fails BadLine { number: 1, mistake: :unknown_letter(' ') }
+  expect parse("fish = рыба") fails BadLine { number: 1, mistake: :unknown_letter('р') }
+  expect parse("\x1b[2J = ika") fails BadLine { number: 1, mistake: :unprintable_meaning }
+  expect parse("fish = ika\nFISH") fails BadLine { number: 2, mistake: :repeated_meaning }
+  expect parse(numbered_lines(101)) fails BadLine { number: 101, mistake: :too_many_words }
+}
+
+test "any file is either refused or made up to a hundred words" (text: Text) {
+  supplied = parse(text) catch _ { return }
+  var rng = random.new(1)
+  expect complete(supplied, edit rng)[..supplied.size] == supplied
+}
