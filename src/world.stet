@@ -1,0 +1,101 @@
+// The villages, their words and what joins them. Nothing here is left to chance, and nothing else
+// can alter a village's words.
+import ./chart { Lane, Site, site_count }
+import ./sounds { Change }
+import ./vocabulary { Meaning, Vocabulary, word_count }
+import ./words { Word }
+
+pub const years_per_turn = 5
+
+// Something that the player can open and close.
+pub type Work = ferry(Lane) | market(Site) | school(Site)
+
+// When a village took up a change, and from whom. There's no teacher where the change began.
+pub data Arrival { year: Int, teacher: Site? }
+
+// A sound change, and how far it has spread.
+pub data Wave { change: Change, origin: Site, year: Int, arrivals: [Arrival?; site_count] }
+
+pub fn Wave.arrival(self, site: Site) -> Arrival? { @arrivals[Int(site)] }
+pub fn Wave.has_reached(self, site: Site) -> Bool { @arrival(site) is not none }
+
+type Speech = List<Word> where it.size == word_count
+
+pub type World {
+  pub readonly year: Int = 0,
+  pub readonly vocabulary: Vocabulary,
+  pub readonly works: Set<Work> = Set(),
+  pub readonly waves: List<Wave> = [],
+  speech: List<Speech>,
+} where speech.size == site_count
+
+pub fn World.new(vocabulary: Vocabulary) -> World {
+  claim every site: Site, meaning: Meaning {
+    result.word(site, meaning).spelling == vocabulary[meaning].spelling
+  }
+
+  settlers: Speech = vocabulary.map(entry => Word.new(entry.spelling))
+  World { vocabulary, speech: List.filled(site_count, settlers) }
+}
+
+pub fn World.words(self, site: Site) -> [Word] { @speech[Int(site)] }
+pub fn World.word(self, site: Site, meaning: Meaning) -> read Word { @speech[Int(site)][meaning] }
+
+pub fn World.has(self, work: Work) -> Bool { @works.has(work) }
+pub fn World.open(edit self, work: Work) { @works.add(work) }
+pub fn World.close(edit self, work: Work) { _ = @works.swap_remove(work) }
+pub fn World.begin_turn(edit self) { @year += years_per_turn }
+
+pub fn World.are_in_contact(self, a: Site, b: Site) -> Bool {
+  a.has_path_to(b) or Lane.all.any(lane => lane.joins(a, b) and @has(:ferry(lane)))
+}
+
+// Every word at `site` has undergone the change, and every other village's words are as they were.
+spec fn has_taken_up(before: World, after: World, site: Site, change: Change) -> Bool {
+  every village: Site, meaning: Meaning {
+    if village == site {
+      after.word(village, meaning).spelling
+        == change.applied(before.word(village, meaning).spelling)
+    } else {
+      after.word(village, meaning) == before.word(village, meaning)
+    }
+  }
+}
+
+pub fn World.start_change(edit self, site: Site, change: Change) {
+  claim has_taken_up(old self, self, site, change)
+
+  var wave = Wave { change, origin: site, year: @year, arrivals: [none; site_count] }
+  wave.arrivals[Int(site)] = Arrival { year: @year, teacher: none }
+  @waves.push(wave)
+  take_up(edit @speech[Int(site)], change, site, @year)
+}
+
+// `wave` is a position in `waves`.
+pub fn World.pass_on(edit self, wave: Size, teacher: Site, learner: Site) {
+  require wave < @waves.size
+  proved require @are_in_contact(teacher, learner)
+  proved require @waves[wave].has_reached(teacher) and not @waves[wave].has_reached(learner)
+  claim has_taken_up(old self, self, learner, (old @waves)[wave].change)
+
+  @waves[wave].arrivals[Int(learner)] = Arrival { year: @year, teacher }
+  take_up(edit @speech[Int(learner)], @waves[wave].change, learner, @year)
+}
+
+fn take_up(edit speech: Speech, change: Change, site: Site, year: Int) {
+  claim every meaning: Meaning {
+    speech[meaning].spelling == change.applied((old speech)[meaning].spelling)
+  }
+
+  for edit word in speech { word.undergo(change, site, year) }
+}
+
+pub fn World.lend(edit self, meaning: Meaning, lender: Site, borrower: Site) {
+  proved require @are_in_contact(lender, borrower)
+  claim @word(borrower, meaning).spelling == (old self).word(lender, meaning).spelling
+  claim every site: Site, other: Meaning {
+    site == borrower and other == meaning or @word(site, other) == (old self).word(site, other)
+  }
+
+  @speech[Int(borrower)][meaning] = @word(lender, meaning).lent(lender, borrower, @year)
+}
