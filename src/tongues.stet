@@ -7,7 +7,7 @@ import ./world { World }
 pub type Percent = Int where 0 <= it <= 100
 
 // Villages that understand this much of each other speak dialects of one tongue.
-pub const same_tongue = 50
+pub const same_tongue = 60
 
 // A listener knows a word by its first few sounds.
 const sounds_heard = 12
