@@ -1,0 +1,80 @@
+import ./helpers { settled }
+
+fn started(aim: Aim = :trade, seed: Int = 1) -> Game {
+  Game.new(settled(seed: seed).vocabulary, aim, random.new(seed))
+}
+
+test "a work is paid for when it opens, and closing it is free" {
+  var game = started()
+  expect game.toggle(:market(:eddy)) == :opened and game.coins == 10
+  expect game.price(:market(:fern)) == 100 and game.price(:school(:fern)) == 30
+  expect game.toggle(:ferry(:alder_cairn)) == :too_dear and game.coins == 10
+  expect not game.world.has(:ferry(:alder_cairn))
+  expect game.toggle(:market(:eddy)) == :closed and game.coins == 10
+}
+
+test "ferries earn by their traffic, and fishing goes on without them" {
+  var game = started()
+  expect game.income() == 6
+  _ = game.toggle(:market(:eddy))
+  expect game.income() == 8
+  for lane in first_ferries { _ = game.toggle(:ferry(lane)) }
+  game.pass_turn()
+  expect game.coins == 11
+}
+
+test "the aim is judged once, in the year 1000, and the game goes on" {
+  var game = started()
+  while game.world.year < 995 { game.pass_turn() }
+  expect game.has_won is none
+  game.pass_turn()
+  verdict = game.has_won
+  expect verdict == game.aim.is_met(game.survey)
+  for _ in 0..20 { game.pass_turn() }
+  expect game.has_won == verdict and game.world.year == 1100
+}
+
+// Buys the works in order as coins allow, and returns how many of ten games that wins.
+fn wins(aim: Aim, plan: [Work]) -> Int {
+  var count = 0
+  for seed in 1..=10 {
+    var game = started(aim, seed)
+    while game.has_won is none {
+      if plan.first_where(work => not game.world.has(work)) is some(work) { _ = game.toggle(work) }
+      game.pass_turn()
+    }
+
+    if game.has_won == true { count += 1 }
+  }
+
+  count
+}
+
+const busiest_first: List<Site> = [
+  :eddy,
+  :dune,
+  :gull,
+  :fern,
+  :haven,
+  :brine,
+  :jetty,
+  :inlet,
+  :alder,
+  :cairn,
+]
+
+test "doing nothing seldom wins" {
+  set_time_limit(120s)
+  expect wins(each(Aim.all), []) <= 2
+}
+
+test "ferries and markets usually keep trade understandable" {
+  set_time_limit(120s)
+  markets = busiest_first.map(site => Work.market(site))
+  expect wins(:trade, markets[..1] + Lane.all.map(lane => Work.ferry(lane)) + markets[1..]) >= 7
+}
+
+test "schools usually grow many tongues" {
+  set_time_limit(120s)
+  expect wins(:babel, busiest_first.map(site => Work.school(site))) >= 6
+}
