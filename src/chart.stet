@@ -2,16 +2,16 @@
 
 // A village's place, from west to east. x and y are percentages of the map's width and height.
 pub table Site | title: Str | island: Int | x: Int | y: Int {
-  alder        | "Alder"    | 0           | 9      | 24
-  brine        | "Brine"    | 0           | 24     | 17
-  cairn        | "Cairn"    | 1           | 11     | 83
-  dune         | "Dune"     | 1           | 26     | 76
-  eddy         | "Eddy"     | 2           | 47     | 24
-  fern         | "Fern"     | 3           | 51     | 83
-  gull         | "Gull"     | 3           | 66     | 76
-  haven        | "Haven"    | 4           | 73     | 17
-  inlet        | "Inlet"    | 4           | 88     | 24
-  jetty        | "Jetty"    | 5           | 89     | 83
+  alder        | "Alder"    | 0           | 10     | 26
+  brine        | "Brine"    | 0           | 24     | 19
+  cairn        | "Cairn"    | 1           | 11     | 81
+  dune         | "Dune"     | 1           | 26     | 74
+  eddy         | "Eddy"     | 2           | 47     | 26
+  fern         | "Fern"     | 3           | 51     | 81
+  gull         | "Gull"     | 3           | 66     | 74
+  haven        | "Haven"    | 4           | 73     | 19
+  inlet        | "Inlet"    | 4           | 88     | 26
+  jetty        | "Jetty"    | 5           | 89     | 81
 }
 
 pub const site_count = 10
