@@ -2,6 +2,7 @@
 import ./chart { Site, site_count }
 import ./game { Game }
 import ./vocabulary { Meaning, word_count }
+import ./world { Work }
 
 pub table Pace | turn_time: Duration {
   slow         | 2s
@@ -16,6 +17,8 @@ pub data App {
   meaning: Meaning = 0,
   pace: Pace = :steady,
   is_running: Bool = false,
+  // The answer to the player's last move.
+  notice: Text = "",
 }
 
 pub fn App.move_site(edit self, step: Int) {
@@ -29,3 +32,17 @@ pub fn App.change_pace(edit self, step: Int) {
 }
 
 pub fn App.pass_turn(edit self) { @game.pass_turn() }
+
+pub fn App.toggle(edit self, work: Work) {
+  name = match work {
+    :ferry(lane) => "ferry between {lane.west.title} and {lane.east.title}"
+    :market(site) => "market in {site.title}"
+    :school(site) => "school in {site.title}"
+  }
+
+  @notice = match @game.toggle(work) {
+    :opened => "The {name} is open."
+    :closed => "The {name} has closed."
+    :too_dear => "A {name} costs {@game.price(work)} coins, and you have {@game.coins}."
+  }
+}

@@ -5,15 +5,26 @@ import ./app { App }
 import ./game { tongues_needed, understanding_needed }
 import ./lenses
 import ./map
+import ./panels
+
+const notice_time = 3s
 
 pub fn show(edit app: App) {
   header(app)
   ui.canvas(
     (edit frame) => map.draw(edit frame, app.game.world, app.site, lenses.word_captions(app))
   )
-  ui.label("“{app.game.world.vocabulary[app.meaning].meaning}” in every village")
+  panels.news(app)
+  ui.row(height: :fixed(8), () => {
+    panels.village(app)
+    ui.label("“{app.game.world.vocabulary[app.meaning].meaning}” in every village")
+  })
+
   map_keys(edit app)
   if app.is_running and ui.every("turn", app.pace.turn_time) { app.pass_turn() }
+
+  // The timer is named after the notice, so a new notice gets its full time.
+  if not app.notice.is_empty() and ui.after(app.notice, notice_time) { app.notice.clear() }
 }
 
 fn header(app: App) {
@@ -43,6 +54,12 @@ fn map_keys(edit app: App) {
   if ui.is_pressed(:right) { app.move_site(1) }
   if ui.is_pressed(:up) { app.move_meaning(-1) }
   if ui.is_pressed(:down) { app.move_meaning(1) }
+  for index, lane in app.site.lanes() {
+    if ui.is_pressed(:char("1234".char_list()[index])) { app.toggle(:ferry(lane)) }
+  }
+
+  if ui.is_pressed(:char('m')) { app.toggle(:market(app.site)) }
+  if ui.is_pressed(:char('s')) { app.toggle(:school(app.site)) }
   if ui.is_pressed(:char(' ')) { app.is_running = not app.is_running }
   if ui.is_pressed(:char('n')) { app.pass_turn() }
   if ui.is_pressed(:char('+')) or ui.is_pressed(:char('=')) { app.change_pace(1) }

@@ -65,3 +65,32 @@ test "a screen of any size can be drawn" {
   var player = Player(size: (each(0, 1, 20, 80, 250), each(0, 1, 3, 24, 70)))
   expect player.press("n") succeeds
 }
+
+test "each ferry is opened and closed by the number beside it, at the price beside it" {
+  site = each(Site.all)
+  for index, lane in site.lanes() {
+    var player = Player()
+    _ = player.press(right.repeat(Int(site)))
+    if player.app.game.world.has(:ferry(lane)) { _ = player.press("{index + 1}") }
+    row = "{index + 1} Ferry to {lane.across_from(site).title.pad_end(5)}"
+    expect player.press().contains("{row}  20 coins") and player.app.game.coins == 60
+    expect player.press("{index + 1}").contains("{row}      open") and player.app.game.coins == 40
+  }
+}
+
+test "markets and schools are marked on the map, and one that's too dear is refused" {
+  var player = Player()
+  expect player.press("m").contains("▸Alder $◂")
+  expect player.press("s").contains("A school in Alder costs 30 coins, and you have 10.")
+  expect player.press("nnnns").contains("▸Alder $ §◂")
+  expect player.press("m").contains("The market in Alder has closed.")
+  player.wait(4)
+  expect not player.press().contains("has closed")
+}
+
+test "the newest change is in the news" {
+  var player = Player()
+  screen = player.press("n".repeat(20))
+  wave = player.app.game.world.waves.last() else panic("no change in a century")
+  expect screen.contains("{wave.origin.title} began a new habit: {wave.change}.")
+}

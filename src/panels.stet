@@ -1,0 +1,53 @@
+// The panels and the line of news below the map.
+import extra/term_ui as ui
+import extra/tui { Run, Style }
+import ./app { App }
+import ./world { Work }
+
+const key_style = Style { color: :cyan, bold: true }
+const quiet = Style { dim: true }
+
+// What can be opened and closed in the chosen village, each with its key.
+pub fn village(app: App) {
+  ui.panel(app.site.title, width: :fixed(33), height: :fill, () => {
+    for index, lane in app.site.lanes() {
+      other = lane.across_from(app.site)
+      understood = "{app.game.survey.between(app.site, other)}%"
+      work_row(app, "{index + 1}", "Ferry to {other.title}", :ferry(lane), understood)
+    }
+
+    work_row(app, "m", "Market $", :market(app.site))
+    work_row(app, "s", "School §", :school(app.site))
+  })
+}
+
+fn work_row(app: App, key: Str, title: Str, work: Work, note: Str = "") {
+  price = app.game.price(work)
+  state = if app.game.world.has(work) {
+    Run { text: "open".pad_start(9), style: Style { color: :green } }
+  } else {
+    Run {
+      text: "{price} coins".pad_start(9),
+      style: Style { color: :yellow, dim: price > app.game.coins },
+    }
+  }
+
+  ui.styled_text(
+    [
+      Run { text: key, style: key_style },
+      Run { text: " {title.pad_end(15)}" },
+      state,
+      Run { text: note.pad_start(5), style: quiet },
+    ],
+    wraps: false,
+  )
+}
+
+// The answer to the player's last move, or else the newest sound change.
+pub fn news(app: App) {
+  if not app.notice.is_empty() { return ui.label(app.notice, style: Style { color: :yellow }) }
+  wave = app.game.world.waves.last()
+    else return ui.label("The settlers have landed. Space starts and stops the years.")
+
+  ui.label("In {wave.year}, {wave.origin.title} began a new habit: {wave.change}.")
+}
