@@ -11,8 +11,12 @@ pub table Pace | turn_time: Duration {
   racing       | 100ms
 }
 
+// Time passes only on the map.
+pub type Page = map | history
+
 pub data App {
   game: Game,
+  page: Page = :map,
   site: Site = :alder,
   meaning: Meaning = 0,
   pace: Pace = :steady,

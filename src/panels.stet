@@ -51,3 +51,15 @@ pub fn news(app: App) {
 
   ui.label("In {wave.year}, {wave.origin.title} began a new habit: {wave.change}.")
 }
+
+// Each pair is a key and what it does.
+pub fn key_line(keys: [(Str, Str)]) {
+  var runs = List<Run>()
+  for (key, action) in keys {
+    runs.push(Run { text: key, style: key_style })
+    runs.push(Run { text: " {action}  ", style: quiet })
+  }
+
+  tui.trim_row_end(edit runs)
+  ui.styled_text(runs, wraps: false)
+}

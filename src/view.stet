@@ -2,24 +2,42 @@
 import extra/term_ui as ui
 import extra/tui { Style }
 import ./app { App }
+import ./etymology
 import ./game { tongues_needed, understanding_needed }
 import ./lenses
 import ./map
-import ./panels
+import ./panels { key_line }
 
 const notice_time = 3s
 
 pub fn show(edit app: App) {
   header(app)
+  match app.page {
+    :map => map_page(edit app)
+    :history => {
+      etymology.page(app)
+      key_line([("←→", "village"), ("↑↓", "scroll"), ("esc", "back")])
+      if ui.is_pressed(:char('h')) { app.page = :map }
+    }
+  }
+
+  if ui.is_pressed(:left) { app.move_site(-1) }
+  if ui.is_pressed(:right) { app.move_site(1) }
+  if ui.is_pressed(:escape) { app.page = :map }
+  if ui.is_pressed(:char('q')) { ui.quit() }
+}
+
+fn map_page(edit app: App) {
   ui.canvas(
     (edit frame) => map.draw(edit frame, app.game.world, app.site, lenses.word_captions(app))
   )
   panels.news(app)
   ui.row(height: :fixed(8), () => {
     panels.village(app)
-    ui.label("“{app.game.world.vocabulary[app.meaning].meaning}” in every village")
+    etymology.panel(app)
   })
 
+  key_line([("←→", "village"), ("↑↓", "word"), ("space", "run"), ("h", "history"), ("q", "quit")])
   map_keys(edit app)
   if app.is_running and ui.every("turn", app.pace.turn_time) { app.pass_turn() }
 
@@ -50,8 +68,6 @@ fn header(app: App) {
 }
 
 fn map_keys(edit app: App) {
-  if ui.is_pressed(:left) { app.move_site(-1) }
-  if ui.is_pressed(:right) { app.move_site(1) }
   if ui.is_pressed(:up) { app.move_meaning(-1) }
   if ui.is_pressed(:down) { app.move_meaning(1) }
   for index, lane in app.site.lanes() {
@@ -64,5 +80,5 @@ fn map_keys(edit app: App) {
   if ui.is_pressed(:char('n')) { app.pass_turn() }
   if ui.is_pressed(:char('+')) or ui.is_pressed(:char('=')) { app.change_pace(1) }
   if ui.is_pressed(:char('-')) { app.change_pace(-1) }
-  if ui.is_pressed(:char('q')) { ui.quit() }
+  if ui.is_pressed(:char('h')) { app.page = :history }
 }

@@ -9,6 +9,7 @@ const up = "\x1b[A"
 const down = "\x1b[B"
 const right = "\x1b[C"
 const left = "\x1b[D"
+const page_end = "\x1b[F"
 
 type Player { app: App, session: ui.Session }
 
@@ -30,12 +31,15 @@ fn Player.wait(edit self, seconds: Int) {
   }
 }
 
+// The rows of an 80 by 24 screen that the map takes.
+fn map_in(screen: Str) -> Text { screen.lines()[1..14].join("\n") }
+
 test "the map shows the chosen word in every village" {
   var player = Player()
-  expect player.press().count(" tapu") == 10
-  expect player.press(down).count(" ika") == 10
+  expect map_in(player.press()).count(" tapu") == 10
+  expect map_in(player.press(down)).count(" ika") == 10
 
-  screen = player.press("n".repeat(150))
+  screen = map_in(player.press("n".repeat(150)))
   for site in Site.all {
     expect screen.contains(site.title)
     expect screen.contains(" {written(player.app.game.world.word(site, 1).spelling)}")
@@ -93,4 +97,19 @@ test "the newest change is in the news" {
   screen = player.press("n".repeat(20))
   wave = player.app.game.world.waves.last() else panic("no change in a century")
   expect screen.contains("{wave.origin.title} began a new habit: {wave.change}.")
+}
+
+test "a long history is cut short in its panel, and whole on its page, where time stands still" {
+  var player = Player()
+  while player.app.game.world.word(:alder, 0).history.size < 30 { player.app.pass_turn() }
+  word = copy player.app.game.world.word(:alder, 0)
+  screen = player.press(" ")
+  expect screen.contains("“water” is {written(word.spelling)} in Alder")
+  expect screen.contains("Settlers tapu") and screen.contains("{word.history.size - 4} more steps")
+
+  year = player.app.game.world.year
+  expect player.press("h").contains(" {word.history[0].year} {word.history[0].site.title}")
+  expect player.press(page_end).contains("{word.history[29].year} {word.history[29].site.title}")
+  player.wait(3)
+  expect player.app.game.world.year == year and player.press("h").contains("▸Alder◂")
 }

@@ -1,0 +1,78 @@
+// Replays histories as a player would, from their text alone and with none of the game's rules.
+import random
+import ./chart { Lane, Site }
+import ./game { Game }
+import ./helpers { settled }
+
+fn kind(letter: Char?) -> Str {
+  if letter is some(sound) {
+    if "aeiouàáâãäåæèéêëìíîïòóôõöøùúûü".chars.has(sound) { "vowel" } else { "consonant" }
+  } else {
+    "edge"
+  }
+}
+
+fn is_in_place(place: Str, before: [Char], after: [Char]) -> Bool {
+  (previous, next) = (kind(before.last()), kind(after.first()))
+  is_first_syllable = before.all(letter => kind(letter) == "consonant")
+  match place {
+    "everywhere" => true
+    "at the start" => previous == "edge" and next != "edge"
+    "at the end" => next == "edge" and previous != "edge"
+    "between vowels" => previous == "vowel" and next == "vowel"
+    "before e or i" => after.first() == 'e' or after.first() == 'i'
+    "before m or n" => after.first() == 'm' or after.first() == 'n'
+    "as first vowel" => is_first_syllable
+    "as a later vowel" => not is_first_syllable
+    "as a weak ending" => next == "edge" and not is_first_syllable
+    else => place == "before a {next}" or place == "after a {previous}"
+  }
+}
+
+fn by_hand(word: Str, rule: Str) -> Text {
+  parts = rule.words().list()
+  (replacement, place) = if parts[1] == "lost" { ("", parts[2..]) } else { (parts[2], parts[3..]) }
+  letters = word.char_list()
+  var changed = ""
+  for at, letter in letters {
+    is_hit =
+      "{letter}" == parts[0] and is_in_place(place.join(" "), letters[..at], letters[at + 1..])
+    if is_hit { changed.add(replacement) } else { changed.push_char(letter) }
+  }
+
+  changed
+}
+
+test "after a thousand years, every history as it's shown replays to the word as it's shown" {
+  set_time_limit(120s)
+  seed = each(1, 2, 3)
+  settlers = settled("a\nstrength\ncafé\nqueue\nhh", seed).vocabulary
+  var game = Game.new(settlers, :trade, random.new(seed)), loans = 0, changes = 0
+  for turn in 0..200 {
+    if turn % 7 == 0 { _ = game.toggle(:ferry(Lane.all[turn % Lane.all.size])) }
+    game.pass_turn()
+  }
+
+  for site in Site.all {
+    for meaning, word in game.world.words(site) {
+      rows = lines(word)
+      var spelling = written(settlers[meaning].spelling)
+      expect rows[0][1].text.trim() == spelling
+      for row in rows[1..] {
+        if row[2].text.starts_with("borrowed from ") {
+          loans += 1
+        } else {
+          changed = by_hand(spelling, row[2].text)
+          expect changed != spelling
+          (spelling, changes) = (changed, changes + 1)
+        }
+
+        expect row[1].text.trim() == spelling
+      }
+
+      expect spelling == written(word.spelling)
+    }
+  }
+
+  expect loans > 100 and changes > 1000
+}
