@@ -14,11 +14,17 @@ pub table Pace | turn_time: Duration {
 // Time passes only on the map.
 pub type Page = map | history
 
+// What the map says about each village.
+pub type Lens = word | tongues | changes
+
 pub data App {
   game: Game,
   page: Page = :map,
+  lens: Lens = :word,
   site: Site = :alder,
   meaning: Meaning = 0,
+  // The position of the chosen sound change, once there is one.
+  wave: Size = 0,
   pace: Pace = :steady,
   is_running: Bool = false,
   // The answer to the player's last move.
@@ -29,7 +35,23 @@ pub fn App.move_site(edit self, step: Int) {
   @site = Site.all[(Int(@site) + step).floor_mod(site_count)]
 }
 
-pub fn App.move_meaning(edit self, step: Int) { @meaning = (@meaning + step).floor_mod(word_count) }
+// The lens of changes begins at the newest.
+pub fn App.next_lens(edit self) {
+  @lens = Lens.all[(Int(@lens) + 1) % Lens.all.size]
+  @wave = max(@game.world.waves.size - 1, 0)
+}
+
+// Moves down or up the lens's list, of words, tongues or changes.
+pub fn App.move_choice(edit self, step: Int) {
+  match @lens {
+    :word => @meaning = (@meaning + step).floor_mod(word_count)
+    :tongues => {
+      tongues = @game.survey.tongues()
+      @site = tongues[(@game.survey.tongue_of(@site) + step).floor_mod(tongues.size)][0]
+    }
+    :changes => if 0 <= @wave - step < @game.world.waves.size { @wave -= step }
+  }
+}
 
 pub fn App.change_pace(edit self, step: Int) {
   if Pace.all.get(Int(@pace) + step) is some(pace) { @pace = pace }

@@ -1,19 +1,124 @@
-// What the map says about each village.
-import extra/tui { Color }
+// What each lens writes on the map, and in the panel that goes with it.
+import extra/term_ui as ui
+import extra/tui { Color, Run, Style }
 import ./app { App }
 import ./chart { Site, site_count }
+import ./drift
+import ./etymology
 import ./map { Caption }
 import ./sounds { written }
+import ./world { Wave, years_per_turn }
 
 const group_colors: [u8; site_count] = [230, 153, 218, 157, 222, 183, 123, 216, 252, 191]
+const catching_color = Color.numbered(214)
+const settled_color = Color.numbered(230)
+const unreached_color = Color.numbered(245)
 
-// Villages that have something in common share the color of the westernmost.
-fn group_color(first: Site) -> Color { :numbered(group_colors[Int(first)]) }
+// How many words of each tongue its row shows.
+const sample_size = 5
 
-pub fn word_captions(app: App) -> List<Caption> {
+pub fn captions(app: App) -> List<Caption> {
+  match app.lens {
+    :word => word_captions(app)
+    :tongues => tongue_captions(app)
+    :changes => Site.all.map(site => change_caption(app, site))
+  }
+}
+
+pub fn panel(app: App) {
+  match app.lens {
+    :word => etymology.panel(app)
+    :tongues => tongues_panel(app)
+    :changes => changes_panel(app)
+  }
+}
+
+// Villages that say the word alike share a color.
+fn word_captions(app: App) -> List<Caption> {
   spellings = Site.all.map(site => written(app.game.world.word(site, app.meaning).spelling))
   spellings.map(text => {
     first = spellings.find(text) else panic("it came from that list")
-    Caption { text, color: group_color(Site.all[first]) }
+    Caption { text, color: :numbered(group_colors[first]) }
   })
+}
+
+fn tongue_letter(tongue: Size) -> Char { Char(u8('A' + tongue)) }
+
+fn tongue_captions(app: App) -> List<Caption> {
+  survey = app.game.survey
+  Site.all.map(site => {
+    tongue = survey.tongue_of(site)
+    Caption {
+      text: "{tongue_letter(tongue)} {survey.between(app.site, site)}%",
+      color: :numbered(group_colors[tongue]),
+    }
+  })
+}
+
+fn tongues_panel(app: App) {
+  tongues = app.game.survey.tongues()
+  title = "Tongues, and how well {app.site.title} follows them"
+  list_panel(title, tongues.size, app.game.survey.tongue_of(app.site), index => {
+    speakers = tongues[index]
+    others = if speakers.size > 1 { "+{speakers.size - 1}" } else { "" }
+    sample = app.game.world.words(speakers[0])[..sample_size].map(word => written(word.spelling))
+    [
+      Run {
+        text: " {tongue_letter(index)} ",
+        style: Style { color: :numbered(16), background: :numbered(group_colors[index]) },
+      },
+      Run { text: " {speakers[0].title} {others}".pad_end(10) },
+      Run { text: sample.join(" "), style: Style { italic: true } },
+    ]
+  })
+}
+
+fn will_be_catching(app: App, wave: Wave, site: Site) -> Bool {
+  drift.is_catching(wave, site, app.game.world.year + years_per_turn)
+}
+
+fn change_caption(app: App, site: Site) -> Caption {
+  unreached = Caption { text: "not here", color: unreached_color }
+  wave = app.game.world.waves.get(app.wave) else return unreached
+  arrival = wave.arrival(site) else return unreached
+  Caption {
+    text: "{arrival.teacher?.title else "began"} {arrival.year}",
+    color: if will_be_catching(app, wave, site) { catching_color } else { settled_color },
+  }
+}
+
+// The newest change is at the top.
+fn changes_panel(app: App) {
+  waves = app.game.world.waves
+  title = "Sound changes, and who caught them"
+  if waves.is_empty() {
+    return ui.panel(title, width: :fill, height: :fill, () => ui.label("No sound has changed yet."))
+  }
+
+  list_panel(title, waves.size, waves.size - 1 - app.wave, index => {
+    wave = waves[waves.size - 1 - index]
+    reach = Site.all.count(site => wave.has_reached(site))
+    is_spreading = reach < site_count and Site.all.any(site => will_be_catching(app, wave, site))
+    [
+      Run { text: "{wave.year} ".pad_start(5), style: Style { dim: true } },
+      Run { text: "{wave.change} ".pad_end(27) },
+      Run { text: "{reach}/{site_count}".pad_start(5) },
+      Run { text: if is_spreading { " new" } else { "" }, style: Style { color: catching_color } },
+    ]
+  })
+}
+
+// Shows the rows around the chosen one.
+fn list_panel(title: Str, count: Size, chosen: Size, row: fn(Size) -> List<Run>) {
+  ui.panel(title, width: :fill, height: :fill, () => ui.with_size((_, height) => {
+    first = max(min(chosen - height / 2, count - height), 0)
+    for index in first..min(first + height, count) {
+      marker = Run {
+        text: if index == chosen { "▸" } else { " " },
+        style: Style { color: :yellow },
+      }
+
+      ui.styled_text([marker] + row(index), wraps: false)
+    }
+  }))
 }

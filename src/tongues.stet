@@ -80,3 +80,8 @@ pub fn Survey.tongues(self) -> List<List<Site>> {
   labels = groups.labels(site_count)
   Site.all.group_by(site => labels[Int(site)]).values()
 }
+
+// Returns the position of a village's tongue in `tongues`.
+pub fn Survey.tongue_of(self, site: Site) -> Size {
+  @tongues().find_where(speakers => speakers.has(site)) else panic("every village has a tongue")
+}

@@ -28,16 +28,27 @@ pub fn show(edit app: App) {
 }
 
 fn map_page(edit app: App) {
-  ui.canvas(
-    (edit frame) => map.draw(edit frame, app.game.world, app.site, lenses.word_captions(app))
-  )
+  ui.canvas((edit frame) => map.draw(edit frame, app.game.world, app.site, lenses.captions(app)))
   panels.news(app)
   ui.row(height: :fixed(8), () => {
     panels.village(app)
-    etymology.panel(app)
+    lenses.panel(app)
   })
 
-  key_line([("←→", "village"), ("↑↓", "word"), ("space", "run"), ("h", "history"), ("q", "quit")])
+  choice = match app.lens {
+    :word => "word"
+    :tongues => "tongue"
+    :changes => "change"
+  }
+
+  key_line([
+    ("space", if app.is_running { "stop" } else { "run" }),
+    ("←→", "village"),
+    ("↑↓", choice),
+    ("tab", "view"),
+    ("h", "history"),
+    ("q", "quit"),
+  ])
   map_keys(edit app)
   if app.is_running and ui.every("turn", app.pace.turn_time) { app.pass_turn() }
 
@@ -68,8 +79,9 @@ fn header(app: App) {
 }
 
 fn map_keys(edit app: App) {
-  if ui.is_pressed(:up) { app.move_meaning(-1) }
-  if ui.is_pressed(:down) { app.move_meaning(1) }
+  if ui.is_pressed(:tab) { app.next_lens() }
+  if ui.is_pressed(:up) { app.move_choice(-1) }
+  if ui.is_pressed(:down) { app.move_choice(1) }
   for index, lane in app.site.lanes() {
     if ui.is_pressed(:char("1234".char_list()[index])) { app.toggle(:ferry(lane)) }
   }

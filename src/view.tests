@@ -67,7 +67,7 @@ test "time passes only while it runs, at the chosen pace" {
 
 test "a screen of any size can be drawn" {
   var player = Player(size: (each(0, 1, 20, 80, 250), each(0, 1, 3, 24, 70)))
-  expect player.press("n") succeeds
+  expect player.press("nnnnn" + "\t".repeat(each(0..3))) succeeds
 }
 
 test "each ferry is opened and closed by the number beside it, at the price beside it" {
@@ -112,4 +112,35 @@ test "a long history is cut short in its panel, and whole on its page, where tim
   expect player.press(page_end).contains("{word.history[29].year} {word.history[29].site.title}")
   player.wait(3)
   expect player.app.game.world.year == year and player.press("h").contains("▸Alder◂")
+}
+
+test "the lens of tongues shows how well the chosen village understands each other one" {
+  var player = Player()
+  expect map_in(player.press("\t")).count("A 100%") == 10
+
+  _ = player.press(right.repeat(3) + "12" + right + "3" + "n".repeat(200))
+  screen = player.press()
+  survey = player.app.game.survey
+  expect survey.tongues().size > 2 and screen.contains("{survey.tongues().size} tongues")
+  expect Site.all.all(site => map_in(screen).contains(" {survey.between(:eddy, site)}%"))
+
+  _ = player.press(down)
+  expect survey.tongue_of(player.app.site) == (survey.tongue_of(:eddy) + 1) % survey.tongues().size
+}
+
+test "the lens of changes shows where one began, and who taught it to whom" {
+  var player = Player()
+  expect player.press("\t\t" + up + down).contains("No sound has changed yet.")
+
+  _ = player.press("n".repeat(40) + "\t\t\t")
+  waves = copy player.app.game.world.waves
+  expect player.app.wave == waves.size - 1
+
+  screen = player.press(down.repeat(100))
+  expect screen.contains("{waves[0].change}") and map_in(screen).contains("began {waves[0].year}")
+  for site in Site.all {
+    if waves[0].arrival(site) is some(arrival) and arrival.teacher is some(teacher) {
+      expect map_in(screen).contains("{teacher.title} {arrival.year}")
+    }
+  }
 }
