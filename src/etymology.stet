@@ -35,7 +35,7 @@ fn lines(word: Word) -> List<List<Run>> {
 fn line(when: Str, spelling: Str, cause: Run) -> List<Run> {
   [
     Run { text: "{when.pad_start(9)} ", style: Style { dim: true } },
-    Run { text: "{spelling} ", style: Style { bold: true } },
+    Run { text: "{spelling}  ", style: Style { color: :yellow, bold: true } },
     cause,
   ]
 }

@@ -21,12 +21,18 @@ const land_height = 0.19
 // A caption can take this percentage of the map's width without touching the next.
 const caption_width = 14
 
+// Land lies around each village, and around the middle of each footpath.
+const hills: List<(F64, F64)> = Site.all.flat_map(site => {
+  Site.all[Int(site)..]
+    .filter(other => other.island == site.island)
+    .map(other => (F64(site.x + other.x) / 200.0, F64(site.y + other.y) / 200.0))
+})
+
 // x and y are fractions of the map's width and height.
 fn ground_at(x: F64, y: F64) -> Ground {
   var nearest = F64.infinity()
-  for site in Site.all {
-    across = (x - F64(site.x) / 100.0) / land_width
-    down = (y - F64(site.y) / 100.0) / land_height
+  for (hill_x, hill_y) in hills {
+    (across, down) = ((x - hill_x) / land_width, (y - hill_y) / land_height)
     nearest = min(nearest, (across * across + down * down).sqrt())
   }
 
