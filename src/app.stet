@@ -12,7 +12,7 @@ pub table Pace | turn_time: Duration {
 }
 
 // Time passes only on the map.
-pub type Page = map | history
+pub type Page = map | history | dictionary
 
 // What the map says about each village.
 pub type Lens = word | tongues | changes

@@ -2,6 +2,7 @@
 import extra/term_ui as ui
 import extra/tui { Style }
 import ./app { App }
+import ./dictionary
 import ./etymology
 import ./game { tongues_needed, understanding_needed }
 import ./lenses
@@ -18,6 +19,19 @@ pub fn show(edit app: App) {
       etymology.page(app)
       key_line([("←→", "village"), ("↑↓", "scroll"), ("esc", "back")])
       if ui.is_pressed(:char('h')) { app.page = :map }
+    }
+    :dictionary => {
+      dictionary.page(edit app)
+      key_line([
+        ("←→", "village"),
+        ("↑↓", "word"),
+        ("enter", "show on the map"),
+        ("h", "history"),
+        ("esc", "back"),
+      ])
+      if ui.is_pressed(:enter) { (app.page, app.lens) = (:map, :word) }
+      if ui.is_pressed(:char('h')) { app.page = :history }
+      if ui.is_pressed(:char('d')) { app.page = :map }
     }
   }
 
@@ -47,6 +61,7 @@ fn map_page(edit app: App) {
     ("↑↓", choice),
     ("tab", "view"),
     ("h", "history"),
+    ("d", "words"),
     ("q", "quit"),
   ])
   map_keys(edit app)
@@ -92,5 +107,6 @@ fn map_keys(edit app: App) {
   if ui.is_pressed(:char('n')) { app.pass_turn() }
   if ui.is_pressed(:char('+')) or ui.is_pressed(:char('=')) { app.change_pace(1) }
   if ui.is_pressed(:char('-')) { app.change_pace(-1) }
+  if ui.is_pressed(:char('d')) { app.page = :dictionary }
   if ui.is_pressed(:char('h')) { app.page = :history }
 }

@@ -67,7 +67,7 @@ test "time passes only while it runs, at the chosen pace" {
 
 test "a screen of any size can be drawn" {
   var player = Player(size: (each(0, 1, 20, 80, 250), each(0, 1, 3, 24, 70)))
-  expect player.press("nnnnn" + "\t".repeat(each(0..3))) succeeds
+  expect player.press("nnnnn" + each("", "\t", "\t\t", "h", "d")) succeeds
 }
 
 test "each ferry is opened and closed by the number beside it, at the price beside it" {
@@ -143,4 +143,14 @@ test "the lens of changes shows where one began, and who taught it to whom" {
       expect map_in(screen).contains("{teacher.title} {arrival.year}")
     }
   }
+}
+
+test "the dictionary has the chosen village's words, and puts one on the map" {
+  var player = Player()
+  screen = player.press("n".repeat(150) + "\td" + left)
+  said = written(player.app.game.world.word(:jetty, 1).spelling)
+  expect screen.contains("▸Jetty◂") and not screen.contains("Alder")
+  expect screen.lines()
+    .any(line => line.contains("fish") and line.contains(" ika ") and line.contains(said))
+  expect player.press(page_end + "\r").contains("“goodbye” is ")
 }
