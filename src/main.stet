@@ -1,13 +1,12 @@
 // Islands of Drifting Words: reads the options, and runs the game on the terminal.
 import cli
 import io
-import random
 import screen_io { ScreenIo }
 import system
 import terminal
 import extra/term_ui as ui
 import ./app { App }
-import ./game { Game }
+import ./setup { Setup }
 import ./view
 import ./vocabulary { Entry }
 
@@ -23,11 +22,22 @@ Options is cli.Cli { words as "--words FILE", seed as "--seed N" }
 // How long the program has to finish after a signal such as SIGTERM.
 const time_to_stop = 5s
 
+type Stage = preparing(Setup) | playing(App)
+
+fn show(edit stage: Stage) {
+  match edit stage {
+    :preparing(choices) => if setup.show(edit choices) is some(game) {
+      stage = :playing(App { game })
+    }
+    :playing(app) => view.show(edit app)
+  }
+}
+
 // Takes over the terminal, runs the view until it ends, and then puts the terminal back.
-fn run_on_screen(edit app: App) -> ui.Ending {
+fn run_on_screen(edit stage: Stage) -> ui.Ending {
   (ending, received) = terminal.full_screen(time_to_stop, screen => with ScreenIo = screen.io() {
-    ui.run(edit app, (edit draft, edit provider) => with ui.View = edit provider {
-      view.show(edit draft)
+    ui.run(edit stage, (edit draft, edit provider) => with ui.View = edit provider {
+      show(edit draft)
     })
   })
 
@@ -52,9 +62,8 @@ fn main() -> u8 {
     }
   }
 
-  var rng = random.new(options.seed else Random.below(1_000_000))
-  var app = App { game: Game.new(vocabulary.complete(supplied, edit rng), :trade, rng) }
-  ending = run_on_screen(edit app) catch e {
+  var stage = Stage.preparing(Setup.new(supplied, options.seed else Random.below(1_000_000)))
+  ending = run_on_screen(edit stage) catch e {
     return io.report(1, "islands: can't use the terminal: {e}")
   }
 

@@ -14,7 +14,7 @@ with Env = FakeEnv.new(),
 test "q quits, and the terminal is put back" {
   // If the q were lost, the program would rightly keep running.
   run_as_written()
-  Stdin.after(1s, "n")
+  Stdin.after(1s, "\r")
   Stdin.after(2s, "q")
   expect main() == 0 and Terminal.mode is :normal
   expect Stdout.out.contains("Alder")
@@ -38,7 +38,7 @@ test "it says so if there's no terminal" {
   expect main() == 1 and Log.lines.any(line => line.contains("can't use the terminal"))
 }
 
-test "the player's words are on the map" {
+test "the player's words are the settlers'" {
   run_as_written()
   Fs.files["latin.txt"] = copy "water = aqua".bytes
   Env.arguments = ["--words", "latin.txt", "--seed", "5"]

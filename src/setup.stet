@@ -1,0 +1,108 @@
+// The first screen, where the player picks an aim and may respell the settlers' words.
+import random { Rng }
+import extra/term_ui as ui
+import extra/tui { Style }
+import ./game { Aim, Game, judgment_year, tongues_needed, understanding_needed }
+import ./panels { key_line }
+import ./sounds { written }
+import ./vocabulary { Entry, Meaning, Vocabulary, parse_spelling, word_count }
+
+const cell_width = 19
+
+pub type Setup {
+  words: Vocabulary,
+  rng: Rng,
+  aim: Aim = :trade,
+  meaning: Meaning = 0,
+  // What the player has typed, while they're respelling the chosen word.
+  draft: Text? = none,
+  warning: Text = "",
+}
+
+pub fn Setup.new(supplied: [Entry], seed: Int) -> Setup {
+  var rng = random.new(seed)
+  words = vocabulary.complete(supplied, edit rng)
+  Setup { words, rng }
+}
+
+fn Setup.respell(edit self, typed: Str) {
+  spelling = parse_spelling(typed) catch mistake {
+    @warning = "Sorry, {mistake}."
+    return
+  }
+
+  @words[@meaning].spelling = spelling
+  @draft = none
+}
+
+// Returns the game once the player sets sail.
+pub fn show(edit setup: Setup) -> Game? {
+  ui.column(height: :fill, padding: (1, 0), () => {
+    ui.label("Islands of Drifting Words", style: Style { color: :cyan, bold: true })
+    ui.text(
+      "Ten villages begin with the same hundred words. Now and then one of them starts to change a sound, and the habit travels with its visitors. You run the ferries, markets and schools."
+    )
+    ui.panel("Your aim for the year {judgment_year}", () => {
+      aim_row(
+        setup,
+        :trade,
+        "t",
+        "Trade: the villages understand {understanding_needed}% of each other's speech",
+      )
+      aim_row(setup, :babel, "b", "Babel: the islands have {tongues_needed} different tongues")
+    })
+
+    ui.panel("The settlers' words", height: :fill, () => word_grid(edit setup))
+    key_line([
+      ("enter", "set sail"),
+      ("t b", "aim"),
+      ("←↑↓→", "word"),
+      ("e", "respell it"),
+      ("q", "quit"),
+    ])
+  })
+
+  if setup.draft is not none { respelling_dialog(edit setup) }
+  if ui.is_pressed(:char('t')) { setup.aim = :trade }
+  if ui.is_pressed(:char('b')) { setup.aim = :babel }
+  if ui.is_pressed(:char('e')) { (setup.draft, setup.warning) = ("", "") }
+  if ui.is_pressed(:char('q')) { ui.quit() }
+  if ui.is_pressed(:enter) { Game.new(setup.words, setup.aim, setup.rng) } else { none }
+}
+
+fn aim_row(setup: Setup, aim: Aim, key: Str, wording: Str) {
+  is_chosen = setup.aim == aim
+  ui.label("{if is_chosen { "▸" } else { " " }} {key}  {wording}", style: Style {
+    color: if is_chosen { :yellow } else { :usual },
+    bold: is_chosen,
+  })
+}
+
+fn word_grid(edit setup: Setup) {
+  ui.with_size((width, _) => {
+    columns = (width / cell_width).clamp(1, word_count)
+    setup.meaning = ui.grid("words", word_count, setup.meaning, columns, gap: 0, meaning => {
+      entry = setup.words[meaning]
+      ui.styled_text(
+        [
+          tui.Run { text: entry.meaning.pad_start(8), style: Style { dim: true } },
+          tui.Run { text: " {written(entry.spelling)}" },
+        ],
+        wraps: false,
+      )
+    })
+  })
+}
+
+fn respelling_dialog(edit setup: Setup) {
+  entry = setup.words[setup.meaning]
+  ui.dialog("respell", "The word for “{entry.meaning}”", () => {
+    var typed: Text = setup.draft else ""
+    is_done = ui.text_input("spelling", edit typed, placeholder: written(entry.spelling))
+    setup.draft = typed
+    ui.label(setup.warning, style: Style { color: :red })
+    key_line([("enter", "use it"), ("esc", "keep the old one")])
+    if is_done { setup.respell(typed) }
+    if ui.is_pressed(:escape) { setup.draft = none }
+  })
+}

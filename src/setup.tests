@@ -1,0 +1,37 @@
+import ./chart
+
+type Sitting { setup: Setup, session: ui.Session, game: Game? = none }
+
+fn Sitting.new() -> Sitting {
+  Sitting { setup: Setup.new([], 1), session: ui.Session.new((80, 24)) }
+}
+
+// Types the keys, and returns the text on the screen.
+fn Sitting.press(edit self, keys: Str) -> Text {
+  @session.send_keys(keys)
+  frame = @session.render((edit provider) => with ui.View = edit provider {
+    if show(edit @setup) is some(started) { @game = started }
+  })
+
+  frame.text()
+}
+
+test "the game begins with the chosen aim, and a respelled word in every village" {
+  var sitting = Sitting()
+  expect sitting.press("b\x1b[Ce").contains("The word for “fish”")
+  expect sitting.press("Quabet\r").contains("fish quabet") and sitting.game is none
+
+  _ = sitting.press("\r")
+  game = sitting.game else panic("it didn't begin")
+  expect game.aim == :babel and not sitting.session.has_quit()
+  expect written(game.world.word(each(chart.Site.all), 1).spelling) == "quabet"
+}
+
+test "a spelling that's refused or given up leaves the word as it was" {
+  var sitting = Sitting()
+  before = copy sitting.setup.words
+  expect sitting.press("e\r").contains("a word needs at least one letter")
+  expect sitting.press("r2d2\r").contains("the settlers have no letter 2")
+  expect not sitting.press("\x1b").contains("The word for")
+  expect sitting.setup.words == before and sitting.game is none
+}
