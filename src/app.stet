@@ -1,6 +1,6 @@
 // A game in progress: what the player is looking at, and what they can do.
 import ./chart { Site, site_count }
-import ./game { Game }
+import ./game { Game, judgment_year }
 import ./vocabulary { Meaning, word_count }
 import ./world { Work }
 
@@ -11,8 +11,9 @@ pub table Pace | turn_time: Duration {
   racing       | 100ms
 }
 
-// Time passes only on the map.
-pub type Page = map | history | dictionary
+// Time passes only on the map, with no dialog over it.
+pub type Page = map | history | dictionary | help
+pub type Dialog = verdict | quitting
 
 // What the map says about each village.
 pub type Lens = word | tongues | changes
@@ -20,6 +21,7 @@ pub type Lens = word | tongues | changes
 pub data App {
   game: Game,
   page: Page = :map,
+  dialog: Dialog? = none,
   lens: Lens = :word,
   site: Site = :alder,
   meaning: Meaning = 0,
@@ -57,7 +59,10 @@ pub fn App.change_pace(edit self, step: Int) {
   if Pace.all.get(Int(@pace) + step) is some(pace) { @pace = pace }
 }
 
-pub fn App.pass_turn(edit self) { @game.pass_turn() }
+pub fn App.pass_turn(edit self) {
+  @game.pass_turn()
+  if @game.world.year == judgment_year { (@dialog, @is_running) = (:verdict, false) }
+}
 
 pub fn App.toggle(edit self, work: Work) {
   name = match work {

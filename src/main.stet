@@ -36,7 +36,9 @@ fn show(edit stage: Stage) {
 // Takes over the terminal, runs the view until it ends, and then puts the terminal back.
 fn run_on_screen(edit stage: Stage) -> ui.Ending {
   (ending, received) = terminal.full_screen(time_to_stop, screen => with ScreenIo = screen.io() {
-    ui.run(edit stage, (edit draft, edit provider) => with ui.View = edit provider {
+    // No key uses Alt, so Esc and a quick second key count as two.
+    options = ui.Options { uses_alt: false }
+    ui.run(edit stage, options, (edit draft, edit provider) => with ui.View = edit provider {
       show(edit draft)
     })
   })

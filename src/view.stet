@@ -2,49 +2,76 @@
 import extra/term_ui as ui
 import extra/tui { Style }
 import ./app { App }
+import ./dialogs
 import ./dictionary
 import ./etymology
 import ./game { tongues_needed, understanding_needed }
+import ./help
 import ./lenses
 import ./map
 import ./panels { key_line }
 
 const notice_time = 3s
 
+// Below this, the villages would cover each other.
+const least_columns = 60
+const least_rows = 20
+
 pub fn show(edit app: App) {
   header(app)
   match app.page {
-    :map => map_page(edit app)
-    :history => {
-      etymology.page(app)
-      key_line([("←→", "village"), ("↑↓", "scroll"), ("esc", "back")])
-      if ui.is_pressed(:char('h')) { app.page = :map }
-    }
-    :dictionary => {
-      dictionary.page(edit app)
-      key_line([
-        ("←→", "village"),
-        ("↑↓", "word"),
-        ("enter", "show on the map"),
-        ("h", "history"),
-        ("esc", "back"),
-      ])
-      if ui.is_pressed(:enter) { (app.page, app.lens) = (:map, :word) }
-      if ui.is_pressed(:char('h')) { app.page = :history }
-      if ui.is_pressed(:char('d')) { app.page = :map }
-    }
+    :map => ui.with_size((columns, rows) => map_page(edit app, columns, rows + 1))
+    :history => history_page(edit app)
+    :dictionary => dictionary_page(edit app)
+    :help => help_page(edit app)
   }
 
   if ui.is_pressed(:left) { app.move_site(-1) }
   if ui.is_pressed(:right) { app.move_site(1) }
   if ui.is_pressed(:escape) { app.page = :map }
-  if ui.is_pressed(:char('q')) { ui.quit() }
+  if ui.is_pressed(:char('q')) { app.dialog = :quitting }
+  match app.dialog {
+    some(:verdict) => dialogs.verdict(edit app)
+    some(:quitting) => dialogs.quitting(edit app)
+    none => {}
+  }
 }
 
-fn map_page(edit app: App) {
+fn history_page(edit app: App) {
+  etymology.page(app)
+  key_line([("←→", "village"), ("↑↓", "scroll"), ("esc", "back")])
+  if ui.is_pressed(:char('h')) { app.page = :map }
+}
+
+fn dictionary_page(edit app: App) {
+  dictionary.page(edit app)
+  key_line([
+    ("←→", "village"),
+    ("↑↓", "word"),
+    ("enter", "show on the map"),
+    ("h", "history"),
+    ("esc", "back"),
+  ])
+  if ui.is_pressed(:enter) { (app.page, app.lens) = (:map, :word) }
+  if ui.is_pressed(:char('h')) { app.page = :history }
+  if ui.is_pressed(:char('d')) { app.page = :map }
+}
+
+fn help_page(edit app: App) {
+  help.page()
+  key_line([("↑↓", "scroll"), ("esc", "back")])
+  if ui.is_pressed(:char('?')) { app.page = :map }
+}
+
+// `columns` and `rows` are the size of the whole screen.
+fn map_page(edit app: App, columns: Int, rows: Int) {
+  if columns < least_columns or rows < least_rows {
+    return ui.text("The map needs a terminal of at least {least_columns} by {least_rows}.")
+  }
+
   ui.canvas((edit frame) => map.draw(edit frame, app.game.world, app.site, lenses.captions(app)))
   panels.news(app)
-  ui.row(height: :fixed(8), () => {
+  ui.row(height: :fixed(max(rows / 3, 8)), () => {
     panels.village(app)
     lenses.panel(app)
   })
@@ -62,10 +89,13 @@ fn map_page(edit app: App) {
     ("tab", "view"),
     ("h", "history"),
     ("d", "words"),
+    ("?", "help"),
     ("q", "quit"),
   ])
   map_keys(edit app)
-  if app.is_running and ui.every("turn", app.pace.turn_time) { app.pass_turn() }
+  if app.is_running and app.dialog is none and ui.every("turn", app.pace.turn_time) {
+    app.pass_turn()
+  }
 
   // The timer is named after the notice, so a new notice gets its full time.
   if not app.notice.is_empty() and ui.after(app.notice, notice_time) { app.notice.clear() }
@@ -107,6 +137,7 @@ fn map_keys(edit app: App) {
   if ui.is_pressed(:char('n')) { app.pass_turn() }
   if ui.is_pressed(:char('+')) or ui.is_pressed(:char('=')) { app.change_pace(1) }
   if ui.is_pressed(:char('-')) { app.change_pace(-1) }
+  if ui.is_pressed(:char('?')) { app.page = :help }
   if ui.is_pressed(:char('d')) { app.page = :dictionary }
   if ui.is_pressed(:char('h')) { app.page = :history }
 }

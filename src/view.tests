@@ -5,6 +5,7 @@ import ./game { Aim, Game }
 import ./helpers { settled }
 import ./sounds { written }
 
+const escape = "\x1b"
 const up = "\x1b[A"
 const down = "\x1b[B"
 const right = "\x1b[C"
@@ -66,8 +67,8 @@ test "time passes only while it runs, at the chosen pace" {
 }
 
 test "a screen of any size can be drawn" {
-  var player = Player(size: (each(0, 1, 20, 80, 250), each(0, 1, 3, 24, 70)))
-  expect player.press("nnnnn" + each("", "\t", "\t\t", "h", "d")) succeeds
+  var player = Player(size: (each(0, 1, 60, 250), each(0, 3, 20, 70)))
+  expect player.press("nnnnn" + each("", "\t", "\t\t", "h", "d", "?", "q")) succeeds
 }
 
 test "each ferry is opened and closed by the number beside it, at the price beside it" {
@@ -101,7 +102,7 @@ test "the newest change is in the news" {
 
 test "a long history is cut short in its panel, and whole on its page, where time stands still" {
   var player = Player()
-  while player.app.game.world.word(:alder, 0).history.size < 30 { player.app.pass_turn() }
+  while player.app.game.world.word(:alder, 0).history.size < 30 { player.app.game.pass_turn() }
   word = copy player.app.game.world.word(:alder, 0)
   screen = player.press(" ")
   expect screen.contains("“water” is {written(word.spelling)} in Alder")
@@ -118,7 +119,7 @@ test "the lens of tongues shows how well the chosen village understands each oth
   var player = Player()
   expect map_in(player.press("\t")).count("A 100%") == 10
 
-  _ = player.press(right.repeat(3) + "12" + right + "3" + "n".repeat(200))
+  _ = player.press(right.repeat(3) + "12" + right + "3" + "n".repeat(199))
   screen = player.press()
   survey = player.app.game.survey
   expect survey.tongues().size > 2 and screen.contains("{survey.tongues().size} tongues")
@@ -153,4 +154,46 @@ test "the dictionary has the chosen village's words, and puts one on the map" {
   expect screen.lines()
     .any(line => line.contains("fish") and line.contains(" ika ") and line.contains(said))
   expect player.press(page_end + "\r").contains("“goodbye” is ")
+}
+
+test "the years stop for the verdict, and can then go on" {
+  var player = Player(each(Aim.all))
+  screen = player.press("n".repeat(199) + "+++ ")
+  expect not screen.contains("A thousand years")
+  player.wait(2)
+  expect player.press("n ").contains("A thousand years") and player.app.game.world.year == 1000
+  expect player.press().contains("You win") == player.app.game.aim.is_met(player.app.game.survey)
+  expect player.press("\rn").contains("Year 1005 paused")
+}
+
+test "quitting asks first, and time waits for the answer" {
+  var player = Player()
+  expect player.press(" q").contains("isn't saved")
+  player.wait(3)
+  expect player.press(escape).contains("Year 0") and not player.session.has_quit()
+  _ = player.press("qy")
+  expect player.session.has_quit()
+}
+
+test "the help can be read to its end" {
+  var player = Player()
+  expect player.press("?").contains("How to play") and player.press(page_end).contains("the catch")
+  expect player.press("?").contains("▸Alder◂")
+}
+
+test "a terminal that's too small for the map says so" {
+  expect Player(size: (59, 24)).press().contains("at least 60 by 20")
+  expect Player(size: (60, 20)).press().contains("Jetty")
+}
+
+test "no keys break the screen or run up a debt" (choices: List<u8>) {
+  set_time_limit(120s)
+  var player = Player()
+  _ = player.press("nnnnnnnn")
+  for choice in choices.first_items(40) {
+    events = player.session.active_events()
+    player.session.send_event(events[choice % events.size])
+    expect player.press().contains("Year") and player.app.game.coins >= 0
+    if player.session.has_quit() { return }
+  }
 }
