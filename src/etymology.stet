@@ -7,37 +7,33 @@ import ./words { Word }
 
 // One line for the ancestor, and one for each step with the spelling that it left.
 fn lines(word: Word) -> List<List<Run>> {
-  stages = word.stages().map(stage => written(stage))
-  width = stages.map(stage => stage.char_count()).max() else panic("there's always the ancestor")
-  var rows: List<List<Run>> = [
-    line("Settlers", stages[0].pad_end(width), Run {
-      text: "the ancestor",
-      style: Style { dim: true },
-    }),
-  ]
-  for index, step in word.history {
-    cause = match step.cause {
+  var occasions: List<Text> = ["Settlers"]
+  var causes: List<Run> = [Run { text: "the ancestor", style: Style { dim: true } }]
+  for step in word.history {
+    occasions.push("{step.year} {step.site.title.pad_end(5)}")
+    causes.push(match step.cause {
       :changed(change) => Run { text: "{change}" }
       :borrowed(lender) => Run {
         text: "borrowed from {lender.title}",
         style: Style { color: :cyan },
       }
-    }
-
-    rows.push(
-      line("{step.year} {step.site.title.pad_end(5)}", stages[index + 1].pad_end(width), cause)
-    )
+    })
   }
 
-  rows
+  stages = word.stages().map(stage => written(stage))
+  (occasion_width, stage_width) = (widest(occasions), widest(stages))
+  List.filled_by(stages.size, at => [
+    Run { text: "{occasions[at].pad_start(occasion_width)} ", style: Style { dim: true } },
+    Run {
+      text: "{stages[at].pad_end(stage_width)}  ",
+      style: Style { color: :yellow, bold: true },
+    },
+    causes[at],
+  ])
 }
 
-fn line(when: Str, spelling: Str, cause: Run) -> List<Run> {
-  [
-    Run { text: "{when.pad_start(9)} ", style: Style { dim: true } },
-    Run { text: "{spelling}  ", style: Style { color: :yellow, bold: true } },
-    cause,
-  ]
+fn widest(texts: [Text]) -> Size {
+  texts.map(text => text.char_count()).max() else panic("there's always the ancestor")
 }
 
 fn title(app: App) -> Text {

@@ -76,3 +76,9 @@ test "after a thousand years, every history as it's shown replays to the word as
 
   expect loans > 100 and changes > 1000
 }
+
+test "spellings stay in one column when the years reach four digits" {
+  var word = Word.new("tapu".char_list())
+  for year in [5, 1005] { word = word.lent(:brine, :dune, year) }
+  expect lines(word).map(row => row[0].text) == ["  Settlers ", "   5 Dune  ", "1005 Dune  "]
+}
