@@ -28,6 +28,10 @@ pub type World {
   pub readonly waves: List<Wave> = [],
   speech: List<Speech>,
 } where speech.size == site_count
+  // Opening and closing things, or time alone, never alters a word or spreads a change.
+  claim every method except [start_change, pass_on, lend] {
+    @speech == old @speech and @waves == old @waves
+  }
 
 pub fn World.new(vocabulary: Vocabulary) -> World {
   claim every site: Site, meaning: Meaning {
@@ -47,6 +51,13 @@ pub fn World.close(edit self, work: Work) { _ = @works.swap_remove(work) }
 pub fn World.begin_turn(edit self) { @year += years_per_turn }
 
 pub fn World.are_in_contact(self, a: Site, b: Site) -> Bool {
+  // Nobody crosses the sea unless an open ferry calls at both villages.
+  claim if result and a.island != b.island {
+    any lane in Lane.all {
+      @works.has(:ferry(lane)) and [lane.west, lane.east].has(a) and [lane.west, lane.east].has(b)
+    }
+  }
+
   a.has_path_to(b) or Lane.all.any(lane => lane.joins(a, b) and @has(:ferry(lane)))
 }
 
@@ -77,6 +88,13 @@ pub fn World.pass_on(edit self, wave: Size, teacher: Site, learner: Site) {
   proved require @are_in_contact(teacher, learner)
   proved require @waves[wave].has_reached(teacher) and not @waves[wave].has_reached(learner)
   claim has_taken_up(old self, self, learner, (old @waves)[wave].change)
+  claim @waves.size == (old @waves).size
+  claim every index in 0..@waves.size {
+    every site: Site {
+      @waves[index].has_reached(site)
+        == ((old @waves)[index].has_reached(site) or (index == wave and site == learner))
+    }
+  }
 
   @waves[wave].arrivals[Int(learner)] = Arrival { year: @year, teacher }
   take_up(edit @speech[Int(learner)], @waves[wave].change, learner, @year)
