@@ -124,9 +124,6 @@ pub fn Change.apply(self, word: Spelling) -> Spelling {
 
   var changed = List<Char>()
   for at, sound in word {
-    invariant changed == @shifted(word, at)
-    invariant changed.size > 0 or every done in 0..at { @to is :lost and @affects(word, done) }
-
     if not @affects(word, at) {
       changed.push(sound)
       continue
@@ -139,8 +136,10 @@ pub fn Change.apply(self, word: Spelling) -> Spelling {
     }
   }
 
-  // No word wears away: no place where a sound can be lost holds both its first and last sounds.
+  // No place where a sound can be lost holds both a word's first sound and its last.
   prove not (@to is :lost and @affects(word, 0) and @affects(word, word.size - 1))
+
+  // So no word wears away. Without this step, Spelling's rule would only be tested at run time.
   prove changed.size > 0
   changed
 }

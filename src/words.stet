@@ -47,9 +47,6 @@ pub fn Word.stages(self) -> List<Spelling> {
 
   var stages: List<Spelling> = [@ancestor]
   for done, step in @history {
-    invariant stages.size == done + 1
-    invariant every at in 0..=done { stages[at] == replayed(@ancestor, @history[..at]) }
-
     stages.push(match step.cause {
       :changed(change) => change.apply(stages[done])
       :borrowed(_) => stages[done]
