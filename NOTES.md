@@ -17,3 +17,25 @@
    spelling.
 5. No word ever wears away to nothing.
 6. I pay the price that's shown, only for what I get, and never go into debt.
+
+## Other rules that a player would notice
+- The map is the same in every game. Ferries can run on ten crossings, and five are open at the start.
+  The villages of one island are always in contact.
+- A turn is five years. Time passes only while the map is showing, with no dialog over it.
+- A change is catching for 100 years after a village takes it up, beginning with the next turn. A
+  village takes up each change once at most, so a word that it borrows later escapes that change.
+- Villages catch habits more readily from those they understand. Loans don't depend on understanding.
+- A village starts only a change that matches one of its words and merges none. One that it catches
+  from others may match nothing, or make two words the same.
+- A change judges every sound by the word as it was before. A word of one letter has no start or end.
+- Understanding is the average likeness of the hundred words, by their first 12 sounds. Villages that
+  understand 60% of each other speak one tongue, and so does a chain of them.
+- The player starts with 60 coins. A ferry costs 20, a market 50 plus 50 for each that's open, and a
+  school 30 plus 5 for each that's open. There's no upkeep, and closing gives no refund.
+- A turn brings 1 coin, and for each ferry its traffic (1, plus 1 for a market at each end) times the
+  understanding between its ends.
+- A line of the words file is `meaning = word`, or a word that means itself. Blank lines and those
+  that begin with # are skipped, and capitals are lowered. Invented words make up the hundred.
+- A word may have a to z, the apostrophe, the accented vowels of Latin-1 apart from ý and ÿ, and
+  ç č ð ñ ŋ š ß þ ž. Any other letter, a repeated meaning or a 101st word stops the program with the
+  line's number and exit code 2.
