@@ -92,8 +92,13 @@ fn Change.affects(self, word: [Char], at: Size) -> Bool {
   word[at] == @from and @place.matches(word, at)
 }
 
+// The word has the change's sound in the change's place.
+pub spec fn Change.fits(self, word: [Char]) -> Bool {
+  any at in 0..word.size { word[at] == @from and @place.holds(word, at) }
+}
+
 pub fn Change.matches(self, word: [Char]) -> Bool {
-  claim result == any at in 0..word.size { @affects(word, at) }
+  claim result == @fits(word)
 
   for at in 0..word.size {
     if @affects(word, at) { return true }
@@ -120,7 +125,7 @@ pub spec fn Change.applied(self, word: [Char]) -> [Char] { @shifted(word, word.s
 // Every sound is judged by the word as it was, so a change never feeds on its own results.
 pub fn Change.apply(self, word: Spelling) -> Spelling {
   claim result == @applied(word)
-  claim if not @matches(word) { result == word }
+  claim if not @fits(word) { result == word }
 
   var changed = List<Char>()
   for at, sound in word {

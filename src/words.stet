@@ -22,19 +22,39 @@ spec fn replayed(ancestor: [Char], steps: [Step]) -> [Char] {
   if last.cause is :changed(change) { change.applied(earlier) } else { earlier }
 }
 
-pub fn Word.new(ancestor: Spelling) -> Word { Word { ancestor, history: [], spelling: ancestor } }
+pub fn Word.new(ancestor: Spelling) -> Word {
+  claim result.ancestor == ancestor and result.history.is_empty()
 
-// The history lists a change only if it matched the word.
+  Word { ancestor, history: [], spelling: ancestor }
+}
+
+// It's the same word as `before`, respelled by the change. Its history has gained that change if it
+// matched, and nothing else.
+pub spec fn Word.has_undergone(self, before: Word, change: Change, site: Site, year: Int) -> Bool {
+  step = Step { year, site, cause: :changed(change) }
+  @ancestor == before.ancestor
+    and @spelling == change.applied(before.spelling)
+    and @history
+      == if change.fits(before.spelling) { before.history + [step] } else { before.history }
+}
+
 pub fn Word.undergo(edit self, change: Change, site: Site, year: Int) {
-  claim @spelling == change.applied(old @spelling) and @ancestor == old @ancestor
+  claim @has_undergone(old self, change, site, year)
 
   if change.matches(@spelling) { @history.push(Step { year, site, cause: :changed(change) }) }
   @spelling = change.apply(@spelling)
 }
 
-// Returns the word as the borrower has it. It brings its history along.
+// It's the lender's word, with all of its history and then the loan.
+pub spec fn Word.is_loan_of(self, source: Word, lender: Site, borrower: Site, year: Int) -> Bool {
+  @ancestor == source.ancestor
+    and @spelling == source.spelling
+    and @history == source.history + [Step { year, site: borrower, cause: :borrowed(lender) }]
+}
+
+// Returns the word as the borrower has it.
 pub fn Word.lent(self, lender: Site, borrower: Site, year: Int) -> Word {
-  claim result.spelling == @spelling and result.ancestor == @ancestor
+  claim result.is_loan_of(self, lender, borrower, year)
 
   Word { ..self, history: @history + [Step { year, site: borrower, cause: :borrowed(lender) }] }
 }

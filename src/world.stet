@@ -28,14 +28,21 @@ pub type World {
   pub readonly waves: List<Wave> = [],
   speech: List<Speech>,
 } where speech.size == site_count
+  // Every word descends from the settlers' word for its meaning, and theirs never change.
+  claim every site: Site, meaning: Meaning {
+    @speech[Int(site)][meaning].ancestor == @vocabulary[meaning].spelling
+  }
+  claim every method { @vocabulary == old @vocabulary }
   // Opening and closing things, or time alone, never alters a word or spreads a change.
   claim every method except [start_change, pass_on, lend] {
     @speech == old @speech and @waves == old @waves
   }
 
 pub fn World.new(vocabulary: Vocabulary) -> World {
+  claim result.vocabulary == vocabulary
   claim every site: Site, meaning: Meaning {
     result.word(site, meaning).spelling == vocabulary[meaning].spelling
+      and result.word(site, meaning).history.is_empty()
   }
 
   settlers: Speech = vocabulary.map(entry => Word.new(entry.spelling))
@@ -65,8 +72,7 @@ pub fn World.are_in_contact(self, a: Site, b: Site) -> Bool {
 spec fn has_taken_up(before: World, after: World, site: Site, change: Change) -> Bool {
   every village: Site, meaning: Meaning {
     if village == site {
-      after.word(village, meaning).spelling
-        == change.applied(before.word(village, meaning).spelling)
+      after.word(site, meaning).has_undergone(before.word(site, meaning), change, site, before.year)
     } else {
       after.word(village, meaning) == before.word(village, meaning)
     }
@@ -102,7 +108,7 @@ pub fn World.pass_on(edit self, wave: Size, teacher: Site, learner: Site) {
 
 fn take_up(edit speech: Speech, change: Change, site: Site, year: Int) {
   claim every meaning: Meaning {
-    speech[meaning].spelling == change.applied((old speech)[meaning].spelling)
+    speech[meaning].has_undergone((old speech)[meaning], change, site, year)
   }
 
   for edit word in speech { word.undergo(change, site, year) }
@@ -110,7 +116,8 @@ fn take_up(edit speech: Speech, change: Change, site: Site, year: Int) {
 
 pub fn World.lend(edit self, meaning: Meaning, lender: Site, borrower: Site) {
   proved require @are_in_contact(lender, borrower)
-  claim @word(borrower, meaning).spelling == (old self).word(lender, meaning).spelling
+  claim @word(borrower, meaning)
+    .is_loan_of((old self).word(lender, meaning), lender, borrower, @year)
   claim every site: Site, other: Meaning {
     site == borrower and other == meaning or @word(site, other) == (old self).word(site, other)
   }

@@ -1,5 +1,6 @@
 import ./helpers { settled }
 import ./sounds { written }
+import ./words { Step }
 
 const voicing = Change { from: 'p', to: :one('b'), place: :between_vowels }
 
@@ -37,6 +38,19 @@ test "a word that's borrowed before a change undergoes it" {
   world.lend(2, :brine, :alder)
   world.start_change(:alder, voicing)
   expect world.said(:alder) == "tabu pibi mabo"
+}
+
+test "a word keeps the settlers' ancestor, and lists each change and loan with its year and village" {
+  var world = settled("tapu\npipi\nmano")
+  world.start_change(:alder, voicing)
+  world.begin_turn()
+  world.lend(0, :alder, :brine)
+  expect written(world.word(:brine, 0).ancestor) == "tapu"
+  expect world.word(:brine, 0).history == [
+    Step { year: 0, site: :alder, cause: :changed(voicing) },
+    Step { year: 5, site: :brine, cause: :borrowed(:alder) },
+  ]
+  expect world.word(:alder, 0).history.size == 1 and world.word(:alder, 2).history.is_empty()
 }
 
 test "villages are in contact on one island, or while a ferry runs between them" {
