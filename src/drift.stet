@@ -22,7 +22,7 @@ pub fn traffic(world: World, a: Site, b: Site) -> Int {
 
 // A change never moves on in the turn that it arrives, so the player can always stop a ferry first.
 pub fn is_catching(wave: Wave, site: Site, year: Int) -> Bool {
-  claim if result { wave.has_reached(site) }
+  claim if result { wave.had_reached(site, year) }
 
   wave.arrival(site) is some(arrival) and arrival.year < year <= arrival.year + catching_years
 }

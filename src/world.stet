@@ -19,6 +19,26 @@ pub data Wave { change: Change, origin: Site, year: Int, arrivals: [Arrival?; si
 pub fn Wave.arrival(self, site: Site) -> Arrival? { @arrivals[Int(site)] }
 pub fn Wave.has_reached(self, site: Site) -> Bool { @arrival(site) is not none }
 
+// The change began in one village, and each other that has it got it from one that had it in an
+// earlier year. So going from teacher to teacher always leads back to where it began.
+spec fn Wave.leads_back_to_origin(self) -> Bool {
+  @arrival(@origin) == Arrival { year: @year, teacher: none } and every site: Site {
+    if site != @origin and @arrival(site) is some(arrival) {
+      arrival.teacher is some(teacher) and @had_reached(teacher, arrival.year)
+    }
+  }
+}
+
+// The village had the change before `year`.
+pub spec fn Wave.had_reached(self, site: Site, year: Int) -> Bool {
+  @arrival(site) is some(arrival) and arrival.year < year
+}
+
+// It's the same change, from the same beginning.
+pub spec fn Wave.continues(self, earlier: Wave) -> Bool {
+  @change == earlier.change and @origin == earlier.origin and @year == earlier.year
+}
+
 type Speech = List<Word> where it.size == word_count
 
 pub type World {
@@ -33,13 +53,14 @@ pub type World {
     @speech[Int(site)][meaning].ancestor == @vocabulary[meaning].spelling
   }
   claim every method { @vocabulary == old @vocabulary }
+  claim every wave in @waves { wave.leads_back_to_origin() }
   // Opening and closing things, or time alone, never alters a word or spreads a change.
   claim every method except [start_change, pass_on, lend] {
     @speech == old @speech and @waves == old @waves
   }
 
 pub fn World.new(vocabulary: Vocabulary) -> World {
-  claim result.vocabulary == vocabulary
+  claim result.vocabulary == vocabulary and result.waves.is_empty()
   claim every site: Site, meaning: Meaning {
     result.word(site, meaning).spelling == vocabulary[meaning].spelling
       and result.word(site, meaning).history.is_empty()
@@ -82,6 +103,14 @@ spec fn has_taken_up(before: World, after: World, site: Site, change: Change) ->
 pub fn World.start_change(edit self, site: Site, change: Change) {
   claim has_taken_up(old self, self, site, change)
 
+  // The record gains one change, which only this village has, and the older ones are as they were.
+  claim @waves.size == (old @waves).size + 1 and (old @waves).is_prefix_of(@waves)
+  claim @waves.last() is some(begun)
+    and begun.change == change
+    and begun.origin == site
+    and begun.year == @year
+    and every village: Site { begun.has_reached(village) == (village == site) }
+
   var wave = Wave { change, origin: site, year: @year, arrivals: [none; site_count] }
   wave.arrivals[Int(site)] = Arrival { year: @year, teacher: none }
   @waves.push(wave)
@@ -92,13 +121,19 @@ pub fn World.start_change(edit self, site: Site, change: Change) {
 pub fn World.pass_on(edit self, wave: Size, teacher: Site, learner: Site) {
   require wave < @waves.size
   proved require @are_in_contact(teacher, learner)
-  proved require @waves[wave].has_reached(teacher) and not @waves[wave].has_reached(learner)
+  proved require @waves[wave].had_reached(teacher, @year) and not @waves[wave].has_reached(learner)
   claim has_taken_up(old self, self, learner, (old @waves)[wave].change)
+
+  // The record gains this one arrival, and is otherwise as it was.
   claim @waves.size == (old @waves).size
-  claim every index in 0..@waves.size {
-    every site: Site {
-      @waves[index].has_reached(site)
-        == ((old @waves)[index].has_reached(site) or (index == wave and site == learner))
+  claim every index, earlier in old @waves {
+    @waves[index].continues(earlier) and every site: Site {
+      @waves[index].arrival(site)
+        == if index == wave and site == learner {
+          Arrival { year: @year, teacher }
+        } else {
+          earlier.arrival(site)
+        }
     }
   }
 
@@ -118,6 +153,7 @@ pub fn World.lend(edit self, meaning: Meaning, lender: Site, borrower: Site) {
   proved require @are_in_contact(lender, borrower)
   claim @word(borrower, meaning)
     .is_loan_of((old self).word(lender, meaning), lender, borrower, @year)
+  claim @waves == old @waves
   claim every site: Site, other: Meaning {
     site == borrower and other == meaning or @word(site, other) == (old self).word(site, other)
   }

@@ -25,6 +25,18 @@ test "a change affects every matching word, in just the villages that have taken
   expect world.waves[0].arrival(:brine) == Arrival { year: 5, teacher: :alder }
 }
 
+test "starting a change marks only its own village, and leaves the older changes alone" {
+  var world = settled()
+  world.start_change(:alder, voicing)
+  world.begin_turn()
+  world.pass_on(0, :alder, :brine)
+  older = copy world.waves[0]
+  world.start_change(:dune, voicing)
+  expect world.waves.size == 2 and world.waves[0] == older
+  expect Site.all.filter(site => world.waves[1].has_reached(site)) == [:dune]
+  expect world.waves[1].arrival(:dune) == Arrival { year: 5, teacher: none }
+}
+
 test "a word that's borrowed after a change escapes it" {
   var world = settled("tapu\npipi\nmano")
   world.start_change(:alder, voicing)
