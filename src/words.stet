@@ -16,7 +16,7 @@ pub type Word {
   claim @spelling == replayed(@ancestor, @history)
 
 // A borrowed word is taken just as the lender says it, so only a sound change alters a spelling.
-spec fn replayed(ancestor: [Char], steps: [Step]) -> [Char] {
+pub spec fn replayed(ancestor: [Char], steps: [Step]) -> [Char] {
   last = steps.last() else return ancestor
   earlier = replayed(ancestor, steps[..steps.size - 1])
   if last.cause is :changed(change) { change.applied(earlier) } else { earlier }

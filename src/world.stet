@@ -1,6 +1,7 @@
 // The villages, their words and what joins them. Nothing here is left to chance, and nothing else
 // can alter a village's words.
 import ./chart { Lane, Site, site_count }
+import ./chronicle { Event, history_after, times_taken_up }
 import ./sounds { Change }
 import ./vocabulary { Meaning, Vocabulary, word_count }
 import ./words { Word }
@@ -46,6 +47,7 @@ pub type World {
   pub readonly vocabulary: Vocabulary,
   pub readonly works: Set<Work> = Set(),
   pub readonly waves: List<Wave> = [],
+  pub readonly events: ProofOnly<List<Event>> = proof_only([]),
   speech: List<Speech>,
 } where speech.size == site_count
   // Every word descends from the settlers' word for its meaning, and theirs never change.
@@ -54,9 +56,27 @@ pub type World {
   }
   claim every method { @vocabulary == old @vocabulary }
   claim every wave in @waves { wave.leads_back_to_origin() }
+  // A word's history lists all that has happened to it, and nothing else.
+  claim every site: Site, meaning: Meaning {
+    @speech[Int(site)][meaning].history
+      == history_after(@events, @vocabulary[meaning].spelling, site, meaning)
+  }
+  // A village has taken up each change that it's recorded as having exactly once, and no other.
+  claim every site: Site, wave: Size {
+    times_taken_up(@events, site, wave)
+      == if wave < @waves.size and @waves[wave].has_reached(site) { 1 } else { 0 }
+  }
+  // What it took up is the change in the record, in the year that the record gives.
+  claim every event in @events {
+    if event.deed is :took_up(wave, change) {
+      wave < @waves.size
+        and @waves[wave].change == change
+        and @waves[wave].arrival(event.site)?.year == event.year
+    }
+  }
   // Opening and closing things, or time alone, never alters a word or spreads a change.
   claim every method except [start_change, pass_on, lend] {
-    @speech == old @speech and @waves == old @waves
+    @speech == old @speech and @waves == old @waves and @events == old @events
   }
 
 pub fn World.new(vocabulary: Vocabulary) -> World {
@@ -113,6 +133,7 @@ pub fn World.start_change(edit self, site: Site, change: Change) {
 
   var wave = Wave { change, origin: site, year: @year, arrivals: [none; site_count] }
   wave.arrivals[Int(site)] = Arrival { year: @year, teacher: none }
+  @events = proof_only(@events + [Event { year: @year, site, deed: :took_up(@waves.size, change) }])
   @waves.push(wave)
   take_up(edit @speech[Int(site)], change, site, @year)
 }
@@ -138,7 +159,10 @@ pub fn World.pass_on(edit self, wave: Size, teacher: Site, learner: Site) {
   }
 
   @waves[wave].arrivals[Int(learner)] = Arrival { year: @year, teacher }
-  take_up(edit @speech[Int(learner)], @waves[wave].change, learner, @year)
+  change = @waves[wave].change
+  @events =
+    proof_only(@events + [Event { year: @year, site: learner, deed: :took_up(wave, change) }])
+  take_up(edit @speech[Int(learner)], change, learner, @year)
 }
 
 fn take_up(edit speech: Speech, change: Change, site: Site, year: Int) {
@@ -159,4 +183,6 @@ pub fn World.lend(edit self, meaning: Meaning, lender: Site, borrower: Site) {
   }
 
   @speech[Int(borrower)][meaning] = @word(lender, meaning).lent(lender, borrower, @year)
+  spec loan = Event { year: @year, site: borrower, deed: :borrowed(meaning, lender) }
+  @events = proof_only(@events + [loan])
 }
