@@ -16,14 +16,18 @@
 4. If I replay a word's listed changes and borrowings from its ancestor, I get exactly its present
    spelling.
 5. No word ever wears away to nothing.
-6. I pay the price that's shown, only for what I get, and never go into debt.
+6. A village takes up each change once at most. Each beginning is a change of its own, even if it
+   reads just like another, so a village can take up both, even in one turn.
+7. I pay the price that's shown, only for what I get, and never go into debt.
 
 ## Other rules that a player would notice
 - The map is the same in every game. Ferries can run on ten crossings, and five are open at the start.
   The villages of one island are always in contact.
 - A turn is five years. Time passes only while the map is showing, with no dialog over it.
 - A change is catching for 100 years after a village takes it up, beginning with the next turn. A
-  village takes up each change once at most, so a word that it borrows later escapes that change.
+  word that the village borrows later escapes that change.
+- A word can undergo one change twice, if it's lent from a village that has the change to one that
+  takes it up afterward.
 - Villages catch habits more readily from those they understand. Loans don't depend on understanding.
 - A village starts only a change that matches one of its words and merges none. One that it catches
   from others may match nothing, or make two words the same.

@@ -48,7 +48,11 @@ fn check_word(before: Word, after: Word, site: Site, taken_up: [Change], world: 
   for step in fresh {
     match step.cause {
       :borrowed(lender) => expect can_meet(world.works, lender, step.site)
-      :changed(change) => expect step.site != site or taken_up.has(change)
+      // A change is listed at most once for each of its beginnings that has just reached the
+      // village.
+      :changed(change) => expect fresh.count(other => other == step) <= world.waves.count(
+        wave => wave.change == change and wave.arrival(step.site)?.year == world.year
+      )
     }
   }
 
@@ -108,6 +112,23 @@ test "with no ferries, nothing ever leaves its island" {
   }
 
   expect world.waves.any(wave => wave.origin == :alder and wave.has_reached(:brine))
+}
+
+test "a village that has a change doesn't take it up again, however long it's catching" {
+  // This change would alter the word anew each time.
+  doubling = Change { from: 'ß', to: :two('ß', 'ß'), place: :anywhere }
+  var world = settled(List.filled_by(word_count, n => "thing {n} = aßa").join("\n"))
+  var rng = random.new(each(1, 2, 3))
+  for site in Site.all { world.open(:market(site)) }
+  world.start_change(:alder, doubling)
+  pass_turns(edit world, 30, edit rng)
+  for site in [Site.alder, :brine] {
+    times = world.words(site).map(word => {
+      word.history.count(step => step.site == site and step.cause == :changed(doubling))
+    })
+
+    expect times.max() == 1
+  }
 }
 
 test "a change is catching from the turn after it arrives, for a hundred years" {

@@ -1,4 +1,5 @@
 import ./helpers { settled }
+import ./vocabulary
 
 fn started(aim: Aim = :trade, seed: Int = 1) -> Game {
   Game.new(settled(seed: seed).vocabulary, aim, random.new(seed))
@@ -32,6 +33,18 @@ test "the aim is judged once, in the year 1000, and the game goes on" {
   expect verdict == game.aim.is_met(game.survey)
   for _ in 0..20 { game.pass_turn() }
   expect game.has_won == verdict and game.world.year == 1100
+}
+
+test "with --seed 1 and no moves, Dune takes up two changes that read alike in 905" {
+  var rng = random.new(1)
+  settlers = vocabulary.complete([], edit rng)
+  var game = Game.new(settlers, :trade, rng)
+  while game.world.year < 905 { game.pass_turn() }
+  alike = game.world.waves.filter(wave => {
+    "{wave.change}" == "a → o as first vowel" and wave.arrival(:dune)?.year == 905
+  })
+
+  expect alike.map(wave => (wave.origin, wave.year)) == [(:gull, 805), (:cairn, 860)]
 }
 
 // Buys the works in order as coins allow, and returns how many of ten games that wins.

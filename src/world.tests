@@ -37,6 +37,18 @@ test "starting a change marks only its own village, and leaves the older changes
   expect world.waves[1].arrival(:dune) == Arrival { year: 5, teacher: none }
 }
 
+test "each beginning is a change of its own, which a village takes up even if it has one just like it" {
+  clipping = Change { from: 'a', to: :lost, place: :last }
+  var world = settled("kaaa\npipi\nmana")
+  world.start_change(:alder, clipping)
+  world.start_change(:brine, clipping)
+  expect world.said(:brine) == "kaa pipi man"
+
+  world.begin_turn()
+  world.pass_on(0, :alder, :brine)
+  expect world.said(:brine) == "ka pipi man" and world.said(:alder) == "kaa pipi man"
+}
+
 test "a word that's borrowed after a change escapes it" {
   var world = settled("tapu\npipi\nmano")
   world.start_change(:alder, voicing)
