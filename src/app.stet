@@ -1,6 +1,7 @@
 // A game in progress: what the player is looking at, and what they can do.
 import ./chart { Site, site_count }
 import ./game { Game, judgment_year }
+import ./turn { is_turn }
 import ./vocabulary { Meaning, word_count }
 import ./world { Work }
 
@@ -60,6 +61,8 @@ pub fn App.change_pace(edit self, step: Int) {
 }
 
 pub fn App.pass_turn(edit self) {
+  claim is_turn(old @game.world, @game.world)
+
   @game.pass_turn()
   if @game.world.year == judgment_year { (@dialog, @is_running) = (:verdict, false) }
 }

@@ -3,6 +3,7 @@ import random { Rng }
 import ./chart { Site }
 import ./repertoire
 import ./tongues { Survey }
+import ./turn { is_turn }
 import ./vocabulary { Meaning, word_count }
 import ./world { Wave, World }
 
@@ -29,23 +30,43 @@ pub fn is_catching(wave: Wave, site: Site, year: Int) -> Bool {
 
 // `survey` is of the world as the turn begins.
 pub fn pass_turn(edit world: World, survey: Survey, edit rng: Rng) {
+  claim is_turn(old world, world)
+
   world.begin_turn()
   for host in Site.all {
+    invariant is_turn(old world, world)
+
     for guest in Site.all {
-      if world.are_in_contact(host, guest) { visit(edit world, host, guest, survey, edit rng) }
+      invariant is_turn(old world, world)
+
+      if world.are_in_contact(host, guest) {
+        visit(edit world, host, guest, survey, edit rng, proof_only(old world))
+      }
     }
   }
 
   for site in Site.all {
+    invariant is_turn(old world, world)
+
     if rng.chance(start_chance) and repertoire.choose(world.words(site), edit rng) is some(change) {
       world.start_change(site, change)
     }
   }
 }
 
-// The guests may take home their hosts' new habits, and some of their words.
-fn visit(edit world: World, host: Site, guest: Site, survey: Survey, edit rng: Rng) {
+// The guests may take home their hosts' new habits, and some of their words. `start` is the world
+// as the turn began.
+fn visit(
+  edit world: World,
+  host: Site,
+  guest: Site,
+  survey: Survey,
+  edit rng: Rng,
+  start: ProofOnly<World>,
+) {
   proved require world.are_in_contact(host, guest)
+  proved require is_turn(start, world)
+  claim is_turn(start, world)
 
   // A school keeps its own village from copying others.
   openness = if world.has(:school(guest)) { 0.02 } else { 1.0 }
@@ -54,6 +75,8 @@ fn visit(edit world: World, host: Site, guest: Site, survey: Survey, edit rng: R
   // People imitate those whom they understand, so a split deepens once it has begun.
   imitation = catch_chance * influence * F64(survey.between(host, guest)) / 100.0
   for index in 0..world.waves.size {
+    invariant is_turn(start, world)
+
     wave = world.waves[index]
     if is_catching(wave, host, world.year)
         and not wave.has_reached(guest)
@@ -64,6 +87,8 @@ fn visit(edit world: World, host: Site, guest: Site, survey: Survey, edit rng: R
 
   // Words are borrowed even from those who are hard to understand.
   for _ in 0..traffic(world, host, guest) {
+    invariant is_turn(start, world)
+
     if not rng.chance(loan_chance * openness) { continue }
     meaning: Meaning = rng.below(word_count)
     if world.word(host, meaning).spelling != world.word(guest, meaning).spelling {

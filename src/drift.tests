@@ -15,6 +15,7 @@ fn can_meet(works: Set<Work>, a: Site, b: Site) -> Bool {
 
 // Checks one turn against the spec, from the world before and after it alone.
 fn check_turn(before: World, after: World) {
+  expect after.year == before.year + 5 and after.works == before.works
   for index, wave in after.waves {
     for site in Site.all {
       had_it = before.waves.get(index) is some(earlier) and earlier.has_reached(site)
@@ -40,6 +41,7 @@ fn check_turn(before: World, after: World) {
 }
 
 fn check_word(before: Word, after: Word, site: Site, taken_up: [Change], world: World) {
+  expect after.ancestor == before.ancestor
   fresh = after.history.filter(step => step.year == world.year)
   if fresh.is_empty() {
     expect after == before and not taken_up.any(change => change.matches(before.spelling))

@@ -3,6 +3,7 @@ import random { Rng }
 import ./chart { Lane, Site }
 import ./drift
 import ./tongues { Survey }
+import ./turn { is_turn }
 import ./vocabulary { Vocabulary }
 import ./world { Work, World }
 
@@ -96,6 +97,7 @@ pub fn Game.income(self) -> Int {
 
 pub fn Game.pass_turn(edit self) {
   claim @coins == old @coins + (old self).income()
+  claim is_turn(old @world, @world)
 
   @coins += @income()
   drift.pass_turn(edit @world, @survey, edit @rng)
