@@ -38,8 +38,16 @@ pub type Game {
 }
   // The player is never in debt.
   claim @coins >= 0
+  // Only the player opens and closes things, or spends coins.
+  claim every method except [toggle] {
+    identical(@world.works, old @world.works) and @coins >= old @coins
+  }
+  // Only a turn moves time, alters a word or spreads a change.
+  claim every method except [pass_turn] { @world.is_same_but_for_works(old @world) }
 
 pub fn Game.new(vocabulary: Vocabulary, aim: Aim, take rng: Rng) -> Game {
+  claim result.world.is_same_but_for_works(World.new(vocabulary))
+
   var world = World.new(vocabulary)
   for lane in first_ferries { world.open(:ferry(lane)) }
   Game { world, aim, survey: Survey.new(world), rng }

@@ -20,6 +20,8 @@ pub type Setup {
 }
 
 pub fn Setup.new(supplied: [Entry], seed: Int) -> Setup {
+  claim supplied.is_prefix_of(result.words)
+
   var rng = random.new(seed)
   words = vocabulary.complete(supplied, edit rng)
   Setup { words, rng }

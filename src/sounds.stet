@@ -122,6 +122,10 @@ spec fn Change.shifted(self, word: [Char], count: Int) -> [Char] {
 
 pub spec fn Change.applied(self, word: [Char]) -> [Char] { @shifted(word, word.size) }
 
+pub proof fn no_word_wears_away(change: Change, word: Spelling) {
+  claim change.applied(word).size > 0
+}
+
 // Every sound is judged by the word as it was, so a change never feeds on its own results.
 pub fn Change.apply(self, word: Spelling) -> Spelling {
   claim result == @applied(word)

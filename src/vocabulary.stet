@@ -96,6 +96,7 @@ pub fn parse(text: Str) -> List<Entry> {
 // The supplied words come first, and invented ones make up the hundred.
 pub fn complete(supplied: [Entry], edit rng: Rng) -> Vocabulary {
   require supplied.size <= word_count
+  claim supplied.is_prefix_of(result)
 
   accent = Accent.invent(edit rng)
   var entries = copy supplied

@@ -93,12 +93,22 @@ pub fn World.new(vocabulary: Vocabulary) -> World {
 pub fn World.words(self, site: Site) -> [Word] { @speech[Int(site)] }
 pub fn World.word(self, site: Site, meaning: Meaning) -> read Word { @speech[Int(site)][meaning] }
 
+pub spec fn World.is_same_but_for_works(self, other: World) -> Bool {
+  identical(self, World { ..other, works: @works })
+}
+
 pub fn World.has(self, work: Work) -> Bool { @works.has(work) }
 pub fn World.open(edit self, work: Work) { @works.add(work) }
 pub fn World.close(edit self, work: Work) { _ = @works.swap_remove(work) }
 pub fn World.begin_turn(edit self) { @year += years_per_turn }
 
 pub fn World.are_in_contact(self, a: Site, b: Site) -> Bool {
+  claim result
+    == (a != b and a.island == b.island or any lane in Lane.all {
+      @works.has(:ferry(lane))
+        and ((lane.west, lane.east) == (a, b) or (lane.west, lane.east) == (b, a))
+    })
+
   // Nobody crosses the sea unless an open ferry calls at both villages.
   claim if result and a.island != b.island {
     any lane in Lane.all {
