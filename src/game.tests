@@ -14,6 +14,27 @@ test "a work is paid for when it opens, and closing it is free" {
   expect game.toggle(:market(:eddy)) == :closed and game.coins == 10
 }
 
+test "each market or school that's open makes the next dearer, until it closes" {
+  var game = started()
+  game.coins = 10_000
+  for count, site in Site.all {
+    expect game.price(:market(site)) == 50 + 50 * count
+      and game.price(:school(site)) == 30 + 5 * count
+    expect game.toggle(:market(site)) == :opened and game.toggle(:school(site)) == :opened
+  }
+
+  expect game.coins == 10_000 - 2750 - 525 and game.price(:ferry(:alder_cairn)) == 20
+  _ = game.toggle(:school(:dune))
+  expect game.price(:school(:dune)) == 75
+}
+
+test "a ferry earns only as far as its ends understand each other" {
+  var game = started()
+  for _ in 0..200 { game.pass_turn() }
+  understood = first_ferries.sum(lane => game.survey.between(lane.west, lane.east))
+  expect understood < 500 and game.income() == 1 + understood / 100
+}
+
 test "ferries earn by their traffic, and fishing goes on without them" {
   var game = started()
   expect game.income() == 6

@@ -4,6 +4,7 @@ import ./chart { Site }
 import ./game { Aim, Game }
 import ./helpers { settled }
 import ./sounds { written }
+import ./world { Work }
 
 const escape = "\x1b"
 const up = "\x1b[A"
@@ -80,6 +81,45 @@ test "each ferry is opened and closed by the number beside it, at the price besi
     row = "{index + 1} Ferry to {lane.across_from(site).title.pad_end(5)}"
     expect player.press().contains("{row}  20 coins") and player.app.game.coins == 60
     expect player.press("{index + 1}").contains("{row}      open") and player.app.game.coins == 40
+  }
+}
+
+// The number before " coins" in the first line that has `label`.
+fn coins_beside(screen: Str, label: Str) -> Int? {
+  line = screen.lines().first_where(line => line.contains(label)) else panic("no {label} is shown")
+  (before, some(_)) = line.cut_text(" coins") else return none
+  (try before.words().last()).to_int()
+}
+
+// Presses a work's key, and checks the coins and works against what the screen showed.
+fn Player.toggle_as_shown(edit self, key: Str, label: Str, work: Work) {
+  screen = @press()
+  purse = coins_beside(screen, "Year") else panic("no coins are shown")
+  price = coins_beside(screen, "{key} {label}")
+  var works = copy @app.game.world.works, kept = purse
+  expect purse == @app.game.coins and (price is none) == works.has(work)
+  match price {
+    none => _ = works.swap_remove(work)
+    some(cost) => if cost <= purse {
+      works.add(work)
+      kept -= cost
+    }
+  }
+
+  expect coins_beside(@press(key), "Year") == kept and @app.game.world.works == works
+}
+
+test "each market and school costs the price beside it, and nothing else is opened or closed" {
+  var player = Player()
+  for _ in 0..each(0, 150) { player.app.game.pass_turn() }
+
+  // The first round buys as much as the coins allow, and the second closes that.
+  for _ in 0..2 {
+    for site in Site.all {
+      player.toggle_as_shown("s", "School", :school(site))
+      player.toggle_as_shown("m", "Market", :market(site))
+      _ = player.press(right)
+    }
   }
 }
 
