@@ -8,6 +8,11 @@ fn pass_turns(edit world: World, count: Int, edit rng: Rng) {
   for _ in 0..count { pass_turn(edit world, Survey.new(world), edit rng) }
 }
 
+// Returns a world whose hundred words are all spelled alike.
+fn speaking(word: Str) -> World {
+  settled(List.filled_by(word_count, n => "thing {n} = {word}").join("\n"))
+}
+
 fn can_meet(works: Set<Work>, a: Site, b: Site) -> Bool {
   if a.island == b.island { return a != b }
   works.any(work => work is :ferry(lane) and Set.of([lane.west, lane.east]) == Set.of([a, b]))
@@ -119,8 +124,7 @@ test "with no ferries, nothing ever leaves its island" {
 test "a village that has a change doesn't take it up again, however long it's catching" {
   // This change would alter the word anew each time.
   doubling = Change { from: 'ß', to: :two('ß', 'ß'), place: :anywhere }
-  var world = settled(List.filled_by(word_count, n => "thing {n} = aßa").join("\n"))
-  var rng = random.new(each(1, 2, 3))
+  var world = speaking("aßa"), rng = random.new(each(1, 2, 3))
   for site in Site.all { world.open(:market(site)) }
   world.start_change(:alder, doubling)
   pass_turns(edit world, 30, edit rng)
@@ -139,6 +143,38 @@ test "a change is catching from the turn after it arrives, for a hundred years" 
   expect [0, 5, 100, 105].map(year => is_catching(world.waves[0], :alder, year))
     == [false, true, true, false]
   expect not is_catching(world.waves[0], :brine, 5)
+}
+
+// How many of 200 tries bring Alder's new habit to Brine in one turn, and how many of Alder's words
+// Brine borrows in them. They understand each other as well as they do in `understood`.
+fn copying(works: [Work], understood: World) -> (Int, Int) {
+  var start = speaking("tapu"), rng = random.new(1), habits = 0, loans = 0
+  for work in works { start.open(work) }
+  start.start_change(:alder, Change { from: 'p', to: :one('f'), place: :anywhere })
+  survey = Survey.new(understood)
+  for _ in 0..200 {
+    var world = copy start
+    pass_turn(edit world, survey, edit rng)
+    if world.waves[0].has_reached(:brine) { habits += 1 }
+    loans += world.words(:brine)
+      .count(word => word.history.any(step => step.cause == :borrowed(:alder)))
+  }
+
+  (habits, loans)
+}
+
+test "a school stops its own village from copying, and not others from copying it" {
+  (habits, loans) = copying([:school(:brine)], settled())
+  expect habits < 5 and loans < 10
+  (taught, lent) = copying([:school(:alder)], settled())
+  expect taught > 20 and lent > 60
+}
+
+test "habits need understanding, and loans don't" {
+  var estranged = speaking("a")
+  estranged.start_change(:alder, Change { from: 'a', to: :one('o'), place: :anywhere })
+  (habits, loans) = copying([], estranged)
+  expect habits == 0 and loans > 60
 }
 
 // The average understanding after a thousand years with every ferry, and these works too.

@@ -47,7 +47,11 @@ test "ferries earn by their traffic, and fishing goes on without them" {
 
 test "the aim is judged once, in the year 1000, and the game goes on" {
   var game = started()
-  while game.world.year < 995 { game.pass_turn() }
+  while game.world.year < 995 {
+    game.pass_turn()
+    expect game.survey == Survey.new(game.world)
+  }
+
   expect game.has_won is none
   game.pass_turn()
   verdict = game.has_won

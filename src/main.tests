@@ -46,6 +46,21 @@ test "the player's words are the settlers'" {
   expect main() == 130 and Stdout.out.contains("aqua")
 }
 
+test "a seed decides the game" {
+  run_as_written()
+  var screens = List<Text>()
+  for seed in ["5", "5", "6"] {
+    Env.arguments = ["--seed", seed]
+    Stdout.out.clear()
+    Stdin.after(1s, "\r" + "n".repeat(20))
+    Stdin.after(2s, "qy")
+    expect main() == 0
+    screens.push(Stdout.out.utf8_lossy())
+  }
+
+  expect screens[0] == screens[1] and screens[0] != screens[2]
+}
+
 test "a bad or missing file of words is reported before the screen is taken" {
   run_as_written()
   Env.arguments = ["--words", "latin.txt"]

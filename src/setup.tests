@@ -35,3 +35,9 @@ test "a spelling that's refused or given up leaves the word as it was" {
   expect not sitting.press("\x1b").contains("The word for")
   expect sitting.setup.words == before and sitting.game is none
 }
+
+test "the last aim that's picked is the game's" {
+  var sitting = Sitting()
+  _ = sitting.press("bt\r")
+  expect sitting.game?.aim == :trade
+}

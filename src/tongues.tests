@@ -1,3 +1,4 @@
+import ./game { Aim }
 import ./helpers { settled }
 import ./sounds { Change }
 
@@ -44,4 +45,21 @@ test "a chain of dialects is one tongue, until its middle goes" {
   expect split.tongues()
     == [[:alder, :cairn, :dune, :fern, :gull, :haven, :inlet, :jetty], [:brine, :eddy]]
   expect split.average() == (29 * 100 + 16 * 25) / 45
+}
+
+// Returns a survey in which the first `count` villages understand `percent` of each other's speech,
+// and the others understand nobody.
+fn survey_of(count: Int, percent: Percent) -> Survey {
+  var survey = Survey { percents: [[0; site_count]; site_count] }
+  for a in 0..count {
+    for b in 0..count { survey.percents[a][b] = percent }
+  }
+
+  survey
+}
+
+test "a tongue takes 60%, trade takes 70%, and Babel takes eight tongues" {
+  expect survey_of(10, 60).tongues().size == 1 and survey_of(10, 59).tongues().size == 10
+  expect Aim.trade.is_met(survey_of(10, 70)) and not Aim.trade.is_met(survey_of(10, 69))
+  expect Aim.babel.is_met(survey_of(3, 100)) and not Aim.babel.is_met(survey_of(4, 100))
 }

@@ -4,6 +4,8 @@ import ./chart { Site }
 import ./game { Aim, Game }
 import ./helpers { settled }
 import ./sounds { written }
+import ./vocabulary { is_letter }
+import ./words { Word }
 import ./world { Work }
 
 const escape = "\x1b"
@@ -46,6 +48,27 @@ test "the map shows the chosen word in every village" {
     expect screen.contains(site.title)
     expect screen.contains(" {written(player.app.game.world.word(site, 1).spelling)}")
   }
+}
+
+// The letters on the map just under a village's name.
+fn caption_under(screen: Str, site: Site) -> Text {
+  rows = map_in(screen).lines().map(row => row.pad_end(80).char_list())
+  name_row = rows.find_where(row => written(row).contains(site.title)) else panic("it isn't shown")
+  middle = site.x * 80 / 100
+  written(rows[name_row + 1][middle - 5..=middle + 5].filter(is_letter))
+}
+
+test "each village's word is under its own name" {
+  var player = Player(), most_spellings = 0
+  for _ in 0..150 { player.app.game.pass_turn() }
+  for meaning in 1..=10 {
+    screen = player.press(down)
+    said = Site.all.map(site => written(player.app.game.world.word(site, meaning).spelling))
+    expect Site.all.map(site => caption_under(screen, site)) == said
+    most_spellings = max(most_spellings, Set.of(said).size)
+  }
+
+  expect most_spellings > 3
 }
 
 test "the arrows go round the villages and the words" {
@@ -155,6 +178,58 @@ test "a long history is cut short in its panel, and whole on its page, where tim
   expect player.app.game.world.year == year and player.press("h").contains("▸Alder◂")
 }
 
+// The lines that a word's history should have, with single spaces.
+fn history_lines(word: Word) -> List<Text> {
+  var spelling = copy word.ancestor
+  var lines: List<Text> = ["Settlers {written(spelling)} the ancestor"]
+  for step in word.history {
+    if step.cause is :changed(change) { spelling = change.apply(spelling) }
+    cause = match step.cause {
+      :changed(change) => "{change}"
+      :borrowed(lender) => "borrowed from {lender.title}"
+    }
+
+    lines.push("{step.year} {step.site.title} {written(spelling)} {cause}")
+  }
+
+  lines
+}
+
+// The lines inside the last panel on the screen, from the ancestor's on, with single spaces.
+fn history_in(screen: Str) -> List<Text> {
+  inside = screen.lines()
+    .filter(line => line.ends_with("│"))
+    .map(line => line.cut_text("││").1 else line)
+    .map(line => line.replace("│", " ").words().list().join(" "))
+    .filter(line => not line.is_empty())
+
+  copy inside[(inside.find_where(line => line.starts_with("Settlers")) else panic("no history"))..]
+}
+
+test "the history that's shown is the chosen word's in the chosen village, line for line" {
+  var player = Player(size: (100, 45)), loans = 0, cut_short = 0
+  for _ in 0..150 { player.app.game.pass_turn() }
+  for _ in Site.all {
+    panel = history_in(player.press(right + down))
+    whole = history_lines(player.app.game.world.word(player.app.site, player.app.meaning))
+    expect history_in(player.press("h")) == whole
+    _ = player.press("h")
+
+    // The panel has 13 lines, and keeps the latest steps.
+    if whole.size <= 13 {
+      expect panel == whole
+    } else {
+      expect panel[..2] == [whole[0], "… {whole.size - 12} more steps: press h"]
+      expect panel[2..] == whole.last_items(11)
+      cut_short += 1
+    }
+
+    loans += whole.count(line => line.contains("borrowed"))
+  }
+
+  expect loans > 0 and 0 < cut_short < 10
+}
+
 test "the lens of tongues shows how well the chosen village understands each other one" {
   var player = Player()
   expect map_in(player.press("\t")).count("A 100%") == 10
@@ -204,6 +279,19 @@ test "the years stop for the verdict, and can then go on" {
   expect player.press("n ").contains("A thousand years") and player.app.game.world.year == 1000
   expect player.press().contains("You win") == player.app.game.aim.is_met(player.app.game.survey)
   expect player.press("\rn").contains("Year 1005 paused")
+}
+
+test "the verdict tells a winner so" {
+  var player = Player(:babel)
+  while player.app.dialog is none {
+    if Site.all.first_where(site => not player.app.game.world.has(:school(site))) is some(site) {
+      player.app.toggle(:school(site))
+    }
+
+    player.app.pass_turn()
+  }
+
+  expect player.app.game.has_won == true and player.press().contains("You win!")
 }
 
 test "quitting asks first, and time waits for the answer" {
