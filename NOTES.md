@@ -14,11 +14,13 @@
 3. A sound change or a word reaches a village only from one that has it, over a footpath or a ferry
    that's open at the time.
 4. If I replay a word's listed changes and borrowings from its ancestor, I get exactly its present
-   spelling.
+   spelling. Its ancestor is the settlers' word, and every change that matched it and every loan
+   is listed.
 5. No word ever wears away to nothing.
 6. A village takes up each change once at most. Each beginning is a change of its own, even if it
    reads just like another, so a village can take up both, even in one turn.
 7. I pay the price that's shown, only for what I get, and never go into debt.
+8. The ferries, markets and schools stay as I set them, and words change only as the years pass.
 
 ## Other rules that a player would notice
 - The map is the same in every game. Ferries can run on ten crossings, and five are open at the start.

@@ -38,24 +38,54 @@ average, or at **Babel** if there are eight tongues.
 
 ## What's proved
 
-- A new world gives every village the same spelling of each of the hundred words.
+**Words**
+- A new game gives every village the same hundred words. The supplied words are among those that the
+  first screen starts with.
+- A word's ancestor is always the settlers' word for its meaning.
 - When a village takes up a change, each of its words becomes just what the change makes of it, and no
   other village's words move. A loan replaces just one word, with the lender's.
-- A change is passed on only by a village that has it. Changes and loans pass only between villages on
-  one island, or at the two ends of a ferry that's open then. Opening or closing something alters no word.
-- Replaying a word's history from its ancestor gives exactly its present spelling, and each spelling
-  on the way is the replay up to that step.
+- A word's history lists each change that matched it and each loan, in order, with the year and the
+  village, and nothing else.
+- Replaying that history from the ancestor gives exactly the present spelling, and each spelling on the
+  way is the replay up to that step.
 - No change wears a word away to nothing.
+
+**Who has which change**
+- Starting a change records it for that village alone, and leaves the older changes as they were.
+  Passing one on records just that arrival. Going from teacher to teacher leads back to where it began.
+- A village has taken up each change that it's recorded as having exactly once, and no other. Each
+  beginning is a change of its own, even if it reads just like another.
+
+**A whole turn, as the game runs it**
+- It takes five years, and leaves the ferries, markets and schools as the player set them.
+- It alters words only by the changes that it records as arriving in that turn, and by loans between
+  villages in contact. A word that it alters has a history that ends in that village, in that year.
+- A village catches a change only from one that it's in contact with, and that took it up in an earlier
+  turn, at most 100 years before.
+- Two villages are in contact just if they're on one island, or at the two ends of an open ferry.
+
+**The player's moves**
+- Opening or closing something touches no other ferry, market or school, and alters no word, no record
+  of a change and no year.
 - Opening something takes exactly its price, nothing is taken for closing or for a refusal, and coins
   never fall below zero.
 
+The proofs stop at the game's state, short of the keys and the screen. They say what a turn may do,
+and not that anything happens in it.
+
 ## What's only tested
 
-- All that's on the screen, including the prices and the wording of histories. A test replays every
-  history of three whole games from its text, with a separate reading of the rules.
-- Which letters are vowels, and that the years and villages in a history are the right ones.
-- Reading the player's words and inventing the rest.
-- Which changes arise and how fast they spread, how understanding and tongues are measured, the
-  income, and that each aim can be won but seldom by doing nothing.
+- All that's on the screen, and what each key does. Tests compare the prices that are shown with the
+  coins that are taken, and the words and histories that are shown with the game's. Another replays
+  every history of three whole games from its text, with a separate reading of the rules.
+- Which letters are vowels, and the amounts of the prices and the income.
+- Reading the player's words, inventing the rest, respelling them, and handing them from the first
+  screen to the game.
+- That changes arise and spread and words are borrowed at all, which ones and how fast, and what
+  markets, schools and understanding do to that.
+- How understanding and tongues are measured, the verdict, and that each aim can be won but seldom by
+  doing nothing.
+- That a seed repeats a game.
 
-Indexes and arithmetic that the compiler can't prove safe are checked at run time.
+Indexes and arithmetic that the compiler can't prove safe are checked at run time, and the proofs are
+about the calls that pass those checks.
