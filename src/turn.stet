@@ -1,11 +1,11 @@
-// What a whole turn may do to the world, judged by the world before and after it.
+// What a whole turn may do to the world, judged by the world before and after it. The numbers of
+// years are from NOTES.md, and not the code's constants, so that a slip in those is caught.
 import ./chart { Site }
-import ./drift { catching_years }
 import ./vocabulary { Meaning }
-import ./world { Wave, World, years_per_turn }
+import ./world { Wave, World }
 
 pub spec fn is_turn(before: World, after: World) -> Bool {
-  after.year == before.year + years_per_turn
+  after.year == before.year + 5
     // The ferries, markets and schools stay as the player set them.
     and identical(after.works, before.works)
     and after.vocabulary == before.vocabulary
@@ -36,7 +36,7 @@ spec fn has_spread(earlier: Wave, wave: Wave, before: World, year: Int) -> Bool 
         and arrival.teacher is some(teacher)
         and before.are_in_contact(teacher, site)
         and earlier.arrival(teacher) is some(source)
-        and source.year < year <= source.year + catching_years)
+        and source.year < year <= source.year + 100)
   }
 }
 
