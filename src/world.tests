@@ -25,6 +25,13 @@ test "a change affects every matching word, in just the villages that have taken
   expect world.waves[0].arrival(:brine) == Arrival { year: 5, teacher: :alder }
 }
 
+test "a word of one letter changes along with the others that start or end with it" {
+  var world = settled("u\ntapu\nuta")
+  world.start_change(:eddy, Change { from: 'u', to: :one('o'), place: :last })
+  world.start_change(:dune, Change { from: 'u', to: :two('v', 'u'), place: :first })
+  expect world.said(:eddy) == "o tapo uta" and world.said(:dune) == "vu tapu vuta"
+}
+
 test "starting a change marks only its own village, and leaves the older changes alone" {
   var world = settled()
   world.start_change(:alder, voicing)
