@@ -3,6 +3,7 @@ import random
 import ./chart { Lane, Site }
 import ./game { Game }
 import ./helpers { settled }
+import ./sounds { Change, Outcome, Place }
 
 fn kind(letter: Char?) -> Str {
   if letter is some(sound) {
@@ -17,8 +18,8 @@ fn is_in_place(place: Str, before: [Char], after: [Char]) -> Bool {
   is_first_syllable = before.all(letter => kind(letter) == "consonant")
   match place {
     "everywhere" => true
-    "at the start" => previous == "edge" and next != "edge"
-    "at the end" => next == "edge" and previous != "edge"
+    "at the start" => previous == "edge"
+    "at the end" => next == "edge"
     "between vowels" => previous == "vowel" and next == "vowel"
     "before e or i" => after.first() == 'e' or after.first() == 'i'
     "before m or n" => after.first() == 'm' or after.first() == 'n'
@@ -41,6 +42,24 @@ fn by_hand(word: Str, rule: Str) -> Text {
   }
 
   changed
+}
+
+// Every word of up to `size` letters, from two vowels and two consonants.
+fn short_words(size: Int) -> List<Text> {
+  if size == 0 { return [] }
+  endings = short_words(size - 1) + [""]
+  "aehn".char_list().flat_map(letter => endings.map(ending => "{letter}{ending}"))
+}
+
+test "a change does to every word just what it says, unless that would leave nothing" {
+  place = each(Place.all)
+  to = each(Outcome.lost, :one('o'), :two('y', 'o'))
+  if to is :lost and place is :anywhere | :first_vowel { return }
+  change = Change { from: each('a', 'h'), to, place }
+  for word in short_words(4) {
+    read = by_hand(word, "{change}")
+    expect written(change.apply(word.char_list())) == if read.is_empty() { word } else { read }
+  }
 }
 
 test "after a thousand years, every history as it's shown replays to the word as it's shown" {

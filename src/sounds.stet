@@ -23,16 +23,15 @@ pub table Place    | wording: Str {
   weak_ending      | "as a weak ending"
 }
 
-// What each place means. A word of one letter has no start or end, so that it can't lose that
-// letter.
+// What each place means.
 spec fn Place.holds(self, word: [Char], at: Int) -> Bool {
   previous = word.get(at - 1)
   next = word.get(at + 1)
   follows_syllable = any earlier in 0..at { word.get(earlier) is some(sound) and is_vowel(sound) }
   match self {
     :anywhere => true
-    :first => at == 0 and word.size > 1
-    :last => at == word.size - 1 and word.size > 1
+    :first => at == 0
+    :last => at == word.size - 1
     :between_vowels => previous is some(a) and is_vowel(a) and next is some(b) and is_vowel(b)
     :before_e_or_i => next == 'e' or next == 'i'
     :before_m_or_n => next == 'm' or next == 'n'
@@ -92,9 +91,14 @@ fn Change.affects(self, word: [Char], at: Size) -> Bool {
   word[at] == @from and @place.matches(word, at)
 }
 
-// The word has the change's sound in the change's place.
+// The change's sound is here, in the change's place. The one exception is that a word never loses
+// its only sound.
+spec fn Change.fits_at(self, word: [Char], at: Int) -> Bool {
+  word.get(at) == @from and @place.holds(word, at) and not (@to is :lost and word.size == 1)
+}
+
 pub spec fn Change.fits(self, word: [Char]) -> Bool {
-  any at in 0..word.size { word[at] == @from and @place.holds(word, at) }
+  any at in 0..word.size { @fits_at(word, at) }
 }
 
 pub fn Change.matches(self, word: [Char]) -> Bool {
@@ -112,7 +116,7 @@ spec fn Change.shifted(self, word: [Char], count: Int) -> [Char] {
   if not 0 < count <= word.size { return [] }
   earlier = @shifted(word, count - 1)
   sound = word[count - 1]
-  if sound != @from or not @place.holds(word, count - 1) { return earlier + [sound] }
+  if not @fits_at(word, count - 1) { return earlier + [sound] }
   match @to {
     :lost => earlier
     :one(only) => earlier + [only]
