@@ -33,7 +33,8 @@
 - Villages catch habits more readily from those they understand. Loans don't depend on understanding.
 - A village starts only a change that matches one of its words and merges none. One that it catches
   from others may match nothing, or make two words the same.
-- A change judges every sound by the word as it was before. A word of one letter has no start or end.
+- A change judges every sound by the word as it was before. The letter of a one-letter word is both
+  its start and its end, but a change that would lose it doesn't match that word.
 - Understanding is the average likeness of the hundred words, by their first 12 sounds. Villages that
   understand 60% of each other speak one tongue, and so does a chain of them.
 - The player starts with 60 coins. A ferry costs 20, a market 50 plus 50 for each that's open, and a

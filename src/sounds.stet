@@ -53,8 +53,8 @@ fn Place.matches(self, word: [Char], at: Size) -> Bool {
   has_next = at + 1 < word.size
   match self {
     :anywhere => true
-    :first => has_next and not has_previous
-    :last => has_previous and not has_next
+    :first => not has_previous
+    :last => not has_next
     :between_vowels =>
       has_previous and has_next and is_vowel(word[at - 1]) and is_vowel(word[at + 1])
     :before_e_or_i => has_next and word[at + 1] is 'e' | 'i'
@@ -71,7 +71,7 @@ fn Place.matches(self, word: [Char], at: Size) -> Bool {
 
 pub type Outcome = lost | one(Char) | two(Char, Char)
 
-// A sound can be lost only in a place that has another sound beside it.
+// A sound can't be lost in a place that could take in the whole of a word such as "hh".
 pub data Change { from: Char, to: Outcome, place: Place }
   where not (to is :lost and place is :anywhere | :first_vowel)
 
@@ -88,6 +88,7 @@ pub Change is Shown {
 fn Change.affects(self, word: [Char], at: Size) -> Bool {
   require at < word.size
 
+  if @to is :lost and word.size == 1 { return false }
   word[at] == @from and @place.matches(word, at)
 }
 
@@ -149,7 +150,7 @@ pub fn Change.apply(self, word: Spelling) -> Spelling {
     }
   }
 
-  // No place where a sound can be lost holds both a word's first sound and its last.
+  // No loss takes both a word's first sound and its last.
   prove not (@to is :lost and @affects(word, 0) and @affects(word, word.size - 1))
 
   // So no word wears away. Without this step, Spelling's rule would only be tested at run time.
