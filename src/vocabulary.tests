@@ -20,6 +20,10 @@ test "a file has meanings with words, bare words, comments and blank lines" {
   expect pairs(parse(text)) == ["water=aqua", "harbor=harbor", "black drink=café"]
 }
 
+test "a comment ends at a lone carriage return" {
+  expect pairs(parse("# Latin\rwater = aqua\rfish = piscis\r")) == ["water=aqua", "fish=piscis"]
+}
+
 test "supplied words are all kept, and no meaning is there twice" {
   supplied = parse(each("", "goodbye = vale\ncomet = stella", numbered_lines(each(99, 100))))
   var rng = random.new(1)
