@@ -24,6 +24,33 @@ test "a comment ends at a lone carriage return" {
   expect pairs(parse("# Latin\rwater = aqua\rfish = piscis\r")) == ["water=aqua", "fish=piscis"]
 }
 
+type LineKind = word | comment | blank
+
+table LineEnding | text: Str {
+  lf             | "\n"
+  cr_lf          | "\r\n"
+  cr             | "\r"
+}
+
+type Layout = List<(LineKind, LineEnding)> where it.size <= word_count
+
+test "every word in a file is read and every line counted, however the lines end" (layout: Layout) {
+  var text = "", supplied = List<Text>()
+  for index, (kind, ending) in layout {
+    text.add(match kind {
+      :word => "thing {index} = ka"
+      :comment => "# note {index} = ka"
+      :blank => " "
+    })
+
+    text.add(ending.text)
+    if kind is :word { supplied.push("thing {index}=ka") }
+  }
+
+  expect pairs(parse(text)) == supplied
+  expect parse(text + "fish =") fails BadLine { number: layout.size + 1, mistake: :no_letters }
+}
+
 test "supplied words are all kept, and no meaning is there twice" {
   supplied = parse(each("", "goodbye = vale\ncomet = stella", numbered_lines(each(99, 100))))
   var rng = random.new(1)
