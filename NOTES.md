@@ -43,6 +43,7 @@
   understanding between its ends.
 - A line of the words file is `meaning = word`, or a word that means itself. Blank lines and those
   that begin with # are skipped, and capitals are lowered. Invented words make up the hundred.
+  A line may end in LF, CR LF or CR.
 - A word may have a to z, the apostrophe, the accented vowels of Latin-1 apart from ý and ÿ, and
   ç č ð ñ ŋ š ß þ ž. Any other letter, a repeated meaning or a 101st word stops the program with the
   line's number and exit code 2.

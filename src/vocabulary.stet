@@ -78,7 +78,8 @@ fn parse_entry(line: Str) -> Entry {
 // Reads the player's file of words. Blank lines and those that begin with # are skipped.
 pub fn parse(text: Str) -> List<Entry> {
   var entries = List<Entry>()
-  for index, line in text.trim_prefix("\u{feff}").lines() {
+  with_line_feeds = text.replace("\r\n", "\n").replace("\r", "\n")
+  for index, line in with_line_feeds.trim_prefix("\u{feff}").lines() {
     if unicode.trim(line).is_empty() or unicode.trim(line).starts_with("#") { continue }
     number = index + 1
     entry = parse_entry(line) catch mistake { fail BadLine { number, mistake } }
