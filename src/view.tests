@@ -156,6 +156,12 @@ test "markets and schools are marked on the map, and one that's too dear is refu
   expect not player.press().contains("has closed")
 }
 
+test "a village's marks aren't hidden by its neighbor on the smallest screen" {
+  var player = Player(size: (60, 20))
+  screen = player.press("n".repeat(100) + right + "ms" + left + "ms")
+  expect screen.contains("▸Alder $ §◂") and screen.contains("Brine $ §")
+}
+
 test "the newest change is in the news" {
   var player = Player()
   screen = player.press("n".repeat(20))
