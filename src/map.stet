@@ -115,18 +115,18 @@ fn draw_lane(edit frame: Frame, world: World, lane: Lane) {
 }
 
 fn draw_village(edit frame: Frame, world: World, site: Site, is_selected: Bool, caption: Caption) {
-  (column, row) = position(frame, site)
+  (_, row) = position(frame, site)
   var name = "{site.title}"
   if world.has(:market(site)) { name.add(" $") }
   if world.has(:school(site)) { name.add(" §") }
   if is_selected {
-    put_centered(edit frame, column, row - 1, "▸{name}◂", Style {
+    put_label(edit frame, site, row - 1, "▸{name}◂", Style {
       color: :numbered(16),
       background: :numbered(226),
       bold: true,
     })
   } else {
-    put_centered(edit frame, column, row - 1, name, Style {
+    put_label(edit frame, site, row - 1, name, Style {
       color: :numbered(231),
       background: Ground.grass.color,
       bold: true,
@@ -140,12 +140,23 @@ fn draw_village(edit frame: Frame, world: World, site: Site, is_selected: Bool, 
     tui.truncate(caption.text, room)
   }
 
-  put_centered(edit frame, column, row, text, Style {
-    color: :numbered(16),
-    background: caption.color,
-  })
+  put_label(edit frame, site, row, text, Style { color: :numbered(16), background: caption.color })
 }
 
-fn put_centered(edit frame: Frame, column: Int, row: Int, text: Str, style: Style) {
-  frame.put(column - tui.display_width(text) / 2, row, text, style)
+// Centers the text on the village, as far as that keeps it to the village's own half of its island.
+fn put_label(edit frame: Frame, site: Site, row: Int, text: Str, style: Style) {
+  (column, _) = position(frame, site)
+  width = tui.display_width(text)
+  var start = column - width / 2
+  if Site.all.first_where(other => site.has_path_to(other)) is some(neighbor) {
+    (neighbor_column, _) = position(frame, neighbor)
+    east_half = (column + neighbor_column) / 2 + 1
+    start = if column < neighbor_column {
+      min(start, east_half - width)
+    } else {
+      max(start, east_half)
+    }
+  }
+
+  frame.put(start, row, text, style)
 }
