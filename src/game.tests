@@ -58,6 +58,7 @@ test "the aim is judged once, in the year 1000, and the game goes on" {
   expect verdict == game.aim.is_met(game.survey)
   for _ in 0..20 { game.pass_turn() }
   expect game.has_won == verdict and game.world.year == 1100
+  expect game.survey == Survey.new(game.world)
 }
 
 test "with --seed 1 and no moves, Dune takes up two changes that read alike in 905" {

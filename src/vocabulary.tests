@@ -59,6 +59,16 @@ test "supplied words are all kept, and no meaning is there twice" {
   expect Set.of(entries.map(entry => entry.meaning)).size == 100
 }
 
+test "the settlers have just these vowels and consonants" {
+  letters = List
+    .filled_by(0x3000, code => Char.of(u32(code)) else panic("these are all characters"))
+    .filter(is_letter)
+
+  expect written(letters.filter(sounds.is_vowel)) == "aeiouàáâãäåæèéêëìíîïòóôõöøùúûü"
+  expect written(letters.filter(letter => not sounds.is_vowel(letter)))
+    == "'bcdfghjklmnpqrstvwxyzßçðñþčŋšž"
+}
+
 test "a bad line is refused, with its number" {
   expect parse("a\n\nfish =") fails BadLine { number: 3, mistake: :no_letters }
   expect parse("= ika") fails BadLine { number: 1, mistake: :no_meaning }
