@@ -5,7 +5,18 @@
   dictionary of etymology, and the history of the word that it replaces is dropped.
 - The spec has two aims and no ending. Here the player picks one, is judged in the year 1000, and may
   then play on.
-- The spec doesn't mention saving, so a game isn't saved.
+- The spec doesn't mention saving, so a game isn't saved. A game asks before quitting, but the first
+  screen doesn't, so `q` there drops any respelled words. Should it ask?
+- Should a change be able to take a word's only letter? Here "h lost at the start" passes over the
+  word "h", since it would leave nothing.
+- Should two changes that read alike count as one? Here each beginning is its own, and a fifth to a
+  third of a game's changes repeat an earlier one, which can look like spread without contact.
+- Should the settlers have more letters? "tāne" is refused for its ā, and "ka’i" for its curly
+  apostrophe.
+- Should long words be shown whole on the map? At 80 columns it shows 11 letters, and the dictionary
+  12, and then only the history has the rest. Understanding ignores all after the twelfth sound.
+- Should the aims allow for the player's words? They're tuned for invented ones. With a hundred words
+  of two letters, doing nothing reached Babel's eight tongues in three games of five.
 
 ## Rules that must always hold
 1. Every village begins with the same hundred words, and those that I supply are among them.

@@ -42,8 +42,10 @@ average, or at **Babel** if there are eight tongues.
 - A new game gives every village the same hundred words. The supplied words are among those that the
   first screen starts with.
 - A word's ancestor is always the settlers' word for its meaning.
-- When a village takes up a change, each of its words becomes just what the change makes of it, and no
-  other village's words move. A loan replaces just one word, with the lender's.
+- When a village takes up a change, its sound changes wherever the village's words have it in the
+  named place, and nowhere else. The one exception is that a word never loses its only letter. No other
+  village's words move.
+- A loan replaces just one word, with the lender's.
 - A word's history lists each change that matched it and each loan, in order, with the year and the
   village, and nothing else.
 - Replaying that history from the ancestor gives exactly the present spelling, and each spelling on the
@@ -70,8 +72,8 @@ average, or at **Babel** if there are eight tongues.
 - Opening something takes exactly its price, nothing is taken for closing or for a refusal, and coins
   never fall below zero.
 
-The proofs stop at the game's state, short of the keys and the screen. They say what a turn may do,
-and not that anything happens in it.
+The proofs stop at the game's state, short of the keys and the screen, so it's only tested that a key
+makes the right move and no other. They say what a turn may do, and not that anything happens in it.
 
 ## What's only tested
 
@@ -83,8 +85,8 @@ and not that anything happens in it.
   screen to the game.
 - That changes arise and spread and words are borrowed at all, which ones and how fast, and what
   markets, schools and understanding do to that.
-- How understanding and tongues are measured, the verdict, and that each aim can be won but seldom by
-  doing nothing.
+- How understanding and tongues are measured, the verdict, and that with invented words each aim can
+  be won, but seldom by doing nothing.
 - That a seed repeats a game.
 
 Indexes and arithmetic that the compiler can't prove safe are checked at run time, and the proofs are
