@@ -1,22 +1,8 @@
 # Notes
 
 ## Open questions
-- The spec doesn't say whose history a borrowed word has. Here it brings the lender's, as in a
-  dictionary of etymology, and the history of the word that it replaces is dropped.
-- The spec has two aims and no ending. Here the player picks one, is judged in the year 1000, and may
-  then play on.
-- The spec doesn't mention saving, so a game isn't saved. A game asks before quitting, but the first
-  screen doesn't, so `q` there drops any respelled words. Should it ask?
-- Should a change be able to take a word's only letter? Here "h lost at the start" passes over the
-  word "h", since it would leave nothing.
-- Should two changes that read alike count as one? Here each beginning is its own, and a fifth to a
-  third of a game's changes repeat an earlier one, which can look like spread without contact.
-- Should the settlers have more letters? "tāne" is refused for its ā, and "ka’i" for its curly
-  apostrophe.
-- Should long words be shown whole on the map? At 80 columns it shows 11 letters, and the dictionary
-  12, and then only the history has the rest. Understanding ignores all after the twelfth sound.
-- Should the aims allow for the player's words? They're tuned for invented ones. With a hundred words
-  of two letters, doing nothing reached Babel's eight tongues in three games of five.
+- Should Ctrl-C be ignored while the first screen asks about quitting? No other key is to do anything
+  then, but Ctrl-C and Ctrl-Z still interrupt and suspend the program, as they do on every screen.
 
 ## Rules that must always hold
 1. Every village begins with the same hundred words, and those that I supply are among them.
@@ -27,16 +13,28 @@
 4. If I replay a word's listed changes and borrowings from its ancestor, I get exactly its present
    spelling. Its ancestor is the settlers' word, and every change that matched it and every loan
    is listed.
-5. No word ever wears away to nothing.
+5. No word ever wears away to nothing: a change never takes a word's only letter.
 6. A village takes up each change once at most. Each beginning is a change of its own, even if it
    reads just like another, so a village can take up both, even in one turn.
 7. I pay the price that's shown, only for what I get, and never go into debt.
 8. The ferries, markets and schools stay as I set them, and words change only as the years pass.
+9. No two changes in a game have the same name, a change's name never alters, and each step of a
+   history names the very change that made it.
+10. Long vowels make no difference to a game whose words have none: the same seed and moves give the
+    game that they gave before there were any.
 
 ## Other rules that a player would notice
 - The map is the same in every game. Ferries can run on ten crossings, and five are open at the start.
   The villages of one island are always in contact.
 - A turn is five years. Time passes only while the map is showing, with no dialog over it.
+- The verdict on the player's aim comes in the year 1000, and the player may play on.
+- A game isn't saved, for now, so it asks before quitting.
+- The first screen asks before quitting if any word differs from what it began with. Then `y` quits,
+  Esc or `n` goes back, and no other key does anything.
+- A loan brings the lender's history, and the history of the word that it replaces is dropped.
+- The first change with a wording has that for its name. The second to begin has " (2)" after it, and
+  so on, also within one year. It has that name in the list of changes, the news and every history.
+  At 80 by 24, the list shows each name whole, with its reach.
 - A change is catching for 100 years after a village takes it up, beginning with the next turn. A
   word that the village borrows later escapes that change.
 - A word can undergo one change twice, if it's lent from a village that has the change to one that
@@ -48,6 +46,7 @@
   its start and its end, but a change that would lose it doesn't match that word.
 - Understanding is the average likeness of the hundred words, by their first 12 sounds. Villages that
   understand 60% of each other speak one tongue, and so does a chain of them.
+- Long words are cut short on the map and in the dictionary, and the aims are tuned for invented words.
 - The player starts with 60 coins. A ferry costs 20, a market 50 plus 50 for each that's open, and a
   school 30 plus 5 for each that's open. There's no upkeep, and closing gives no refund.
 - A turn brings 1 coin, and for each ferry its traffic (1, plus 1 for a market at each end) times the
@@ -55,6 +54,9 @@
 - A line of the words file is `meaning = word`, or a word that means itself. Blank lines and those
   that begin with # are skipped, and capitals are lowered. Invented words make up the hundred.
   A line may end in LF, CR LF or CR.
-- A word may have a to z, the apostrophe, the accented vowels of Latin-1 apart from ý and ÿ, and
-  ç č ð ñ ŋ š ß þ ž. Any other letter, a repeated meaning or a 101st word stops the program with the
-  line's number and exit code 2.
+- A word may have a to z, the apostrophe, the accented vowels of Latin-1 apart from ý and ÿ, the long
+  vowels ā ē ī ō ū, and ç č ð ñ ŋ š ß þ ž. Any other letter, a repeated meaning or a 101st word stops
+  the program with the line's number and exit code 2.
+- A vowel followed by a combining macron is one letter. Each long vowel is a vowel of its own, with
+  changes of its own: a change of a leaves ā alone, and "before e or i" means only plain e and i.
+- In a spelling, ’ ‘ ʻ and ʼ are read as the plain apostrophe. A meaning keeps the mark that was typed.
