@@ -1,5 +1,6 @@
-import ./helpers { settled }
-import ./vocabulary
+import fnv
+import ./helpers { seeded, settled }
+import ./sounds { written }
 
 fn started(aim: Aim = :trade, seed: Int = 1) -> Game {
   Game.new(settled(seed: seed).vocabulary, aim, random.new(seed))
@@ -62,15 +63,55 @@ test "the aim is judged once, in the year 1000, and the game goes on" {
 }
 
 test "with --seed 1 and no moves, Dune takes up two changes that read alike in 905" {
-  var rng = random.new(1)
-  settlers = vocabulary.complete([], edit rng)
-  var game = Game.new(settlers, :trade, rng)
+  var game = seeded(1)
   while game.world.year < 905 { game.pass_turn() }
   alike = game.world.waves.filter(wave => {
     "{wave.change}" == "a → o as first vowel" and wave.arrival(:dune)?.year == 905
   })
 
   expect alike.map(wave => (wave.origin, wave.year)) == [(:gull, 805), (:cairn, 860)]
+}
+
+test "with --seed 7 and no moves, the year 1000 is as it has always been" {
+  var game = seeded(7)
+  while game.world.year < 1000 { game.pass_turn() }
+  expect game.world.waves.size == 134 and game.coins == 898
+  expect game.survey.tongues().size == 9 and game.survey.average() == 30
+  expect written(game.world.word(:alder, 0).spelling) == "aröž"
+  expect written(game.world.word(:jetty, 0).spelling) == "röžu"
+}
+
+// Plays a thousand years with a move in every tenth turn, and returns a hash of all that happened.
+fn fingerprint(seed: Int, word_file: Str) -> u32 {
+  var game = seeded(seed, word_file)
+  for at, site in Site.all {
+    for work in [
+      Work.ferry(Lane.all[at]),
+      if at % 2 == 0 { :market(site) } else { :school(site) },
+    ] {
+      _ = game.toggle(work)
+      for _ in 0..10 { game.pass_turn() }
+    }
+  }
+
+  var record = "{game.coins}"
+  for wave in game.world.waves { record.add(" {wave.change}") }
+  for site in Site.all {
+    for wave in game.world.waves { record.add(" {wave.arrival(site)?.year else -1}") }
+    for word in game.world.words(site) {
+      record.add(" {word.stages().map(stage => written(stage)).join(" ")}")
+      for step in word.history { record.add(" {step.year} {step.site.title}") }
+    }
+  }
+
+  fnv.hash_32(record)
+}
+
+// The hashes were taken before there were long vowels, or numbers in the names of changes.
+test "a game with no long vowel goes as it always has" {
+  expect fingerprint(1, "") == 2776388396
+  expect fingerprint(2, "water = aqua\nfish = i'a\ncafé\nstraße") == 3399139218
+  expect fingerprint(3, "àáâãäåæèéêë\nìíîïòóôõöøùúûü\nçčðñŋšþž\nu") == 3809237177
 }
 
 // Buys the works in order as coins allow, and returns how many of ten games that wins.
