@@ -7,7 +7,7 @@ import ./sounds { Change, Outcome, Place }
 
 fn kind(letter: Char?) -> Str {
   if letter is some(sound) {
-    if "aeiouàáâãäåæèéêëìíîïòóôõöøùúûü".chars.has(sound) { "vowel" } else { "consonant" }
+    if "aeiouàáâãäåæèéêëìíîïòóôõöøùúûüāēīōū".chars.has(sound) { "vowel" } else { "consonant" }
   } else {
     "edge"
   }
@@ -44,18 +44,18 @@ fn by_hand(word: Str, rule: Str) -> Text {
   changed
 }
 
-// Every word of up to `size` letters, from two vowels and two consonants.
+// Every word of up to `size` letters, from two plain vowels, two long ones and two consonants.
 fn short_words(size: Int) -> List<Text> {
   if size == 0 { return [] }
   endings = short_words(size - 1) + [""]
-  "aehn".char_list().flat_map(letter => endings.map(ending => "{letter}{ending}"))
+  "aeāēhn".char_list().flat_map(letter => endings.map(ending => "{letter}{ending}"))
 }
 
 test "a change does to every word just what it says, unless that would leave nothing" {
   place = each(Place.all)
   to = each(Outcome.lost, :one('o'), :two('y', 'o'))
   if to is :lost and place is :anywhere | :first_vowel { return }
-  change = Change { from: each('a', 'h'), to, place }
+  change = Change { from: each('a', 'ā', 'h'), to, place }
   for word in short_words(4) {
     read = by_hand(word, "{change}")
     expect written(change.apply(word.char_list())) == if read.is_empty() { word } else { read }
@@ -65,7 +65,8 @@ test "a change does to every word just what it says, unless that would leave not
 test "after a thousand years, every history as it's shown replays to the word as it's shown" {
   set_time_limit(120s)
   seed = each(1, 2, 3)
-  settlers = settled("a\nstrength\ncafé\nqueue\nhh", seed).vocabulary
+  long_vowels = each("", "\nmāter\ntāne\nkē\nke\nī\nkōrero\npūpū")
+  settlers = settled("a\nstrength\ncafé\nqueue\nhh{long_vowels}", seed).vocabulary
   var game = Game.new(settlers, :trade, random.new(seed)), loans = 0, changes = 0
   for turn in 0..200 {
     if turn % 7 == 0 { _ = game.toggle(:ferry(Lane.all[turn % Lane.all.size])) }

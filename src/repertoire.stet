@@ -28,6 +28,8 @@ const rows: List<(Place, Text)> = [
   (:anywhere, "c>k q>k ç>s ß>s à>a á>a â>o ã>an å>o æ>e è>e é>i ê>ie ë>e ì>i í>i î>ai ï>i"),
   (:anywhere, "ò>o ó>u ô>uo õ>on ø>ö ù>u ú>u û>au"),
   (:before_e_or_i, "c>s c>č"),
+  // A long vowel can shift as well as shorten, since shortening may make two words the same.
+  (:anywhere, "ā>a ē>e ī>i ō>o ū>u ā>ō ē>ī ī>ē ō>ū ū>ü"),
 ]
 
 const changes: List<Change> =

@@ -11,6 +11,31 @@ test "every letter can change wherever it is, and becomes only letters" {
   expect changes.all(change => change.apply(['a', change.from, 'e', change.from]).all(is_letter))
 }
 
+test "no change brings a long vowel to a word that has none" {
+  long = "āēīōū".char_list()
+  for change in changes {
+    if long.has(change.from) { continue }
+    match change.to {
+      :lost => {}
+      :one(only) => expect not long.has(only)
+      :two(first, second) => expect not long.has(first) and not long.has(second)
+    }
+  }
+}
+
+test "a long vowel drifts, even where only its length tells two words apart" {
+  (long, short) = each(('ā', 'a'), ('ē', 'e'), ('ī', 'i'), ('ō', 'o'), ('ū', 'u'))
+  var world = settled("k{short}ne\nk{long}ne\nm{long}ter\nt{long}pu\nw{long}hi\nr{long}")
+  var rng = random.new(1)
+  for _ in 0..1000 {
+    if choose(world.words(:alder), edit rng) is some(change) { world.start_change(:alder, change) }
+    if not world.word(:alder, 1).spelling.has(long) { break }
+  }
+
+  expect not world.word(:alder, 1).spelling.has(long)
+  expect world.word(:alder, 1).spelling != world.word(:alder, 0).spelling
+}
+
 test "no change is listed twice, or does nothing" {
   expect Set.of(changes).size == changes.size
   expect changes.all(change => change.to != :one(change.from))

@@ -27,6 +27,12 @@ test "the game begins with the chosen aim, and a respelled word in every village
   expect written(game.world.word(each(chart.Site.all), 1).spelling) == "quabet"
 }
 
+test "a word can be respelled with a long vowel" {
+  var sitting = Sitting()
+  expect sitting.press("e" + each("tāne", "TĀNE", "ta\u{304}ne") + "\r").contains("water tāne")
+  expect sitting.setup.words[0].spelling == ['t', 'ā', 'n', 'e']
+}
+
 test "a spelling that's refused or given up leaves the word as it was" {
   var sitting = Sitting()
   before = copy sitting.setup.words

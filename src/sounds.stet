@@ -4,6 +4,7 @@ pub type Spelling = List<Char> where it.size > 0
 
 pub fn is_vowel(sound: Char) -> Bool {
   sound is 'a' | 'e' | 'i' | 'o' | 'u' | 'à'..='æ' | 'è'..='ï' | 'ò'..='ö' | 'ø'..='ü'
+    or sound is 'ā' | 'ē' | 'ī' | 'ō' | 'ū'
 }
 
 // Where in a word a sound has to be for a change to affect it.

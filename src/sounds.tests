@@ -19,6 +19,15 @@ test "a change affects every sound in its place, and no other" {
   expect after("pra", 'a', :lost, :weak_ending) == "pra"
 }
 
+test "a long vowel is a vowel of its own" {
+  expect after("māter", 't', :one('d'), :between_vowels) == "māder"
+  expect after("tāna", 'a', :one('o'), :anywhere) == "tāno"
+  expect after("tāna", 'ā', :one('o'), :anywhere) == "tona"
+  expect after("tāna", 'a', :lost, :weak_ending) == "tān"
+  expect after("kēkīke", 'k', :one('č'), :before_e_or_i) == "kēkīče"
+  expect after("kē", 'k', :one('č'), :before_e_or_i) == "kē"
+}
+
 test "a change doesn't feed on its own results" {
   expect after("kaa", 'a', :lost, :last) == "ka"
   expect after("te", 'e', :two('i', 'e'), :anywhere) == "tie"

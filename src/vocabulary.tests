@@ -20,6 +20,28 @@ test "a file has meanings with words, bare words, comments and blank lines" {
   expect pairs(parse(text)) == ["water=aqua", "harbor=harbor", "black drink=café"]
 }
 
+test "a long vowel is one letter, as a capital or with a combining macron too" {
+  expect pairs(parse("man = tāne\nmother = MĀTER")) == ["man=tāne", "mother=māter"]
+  expect parse_spelling("ta\u{304}ne") == ['t', 'ā', 'n', 'e']
+
+  typed = each(
+    "āēīōū",
+    "ĀĒĪŌŪ",
+    "a\u{304}e\u{304}i\u{304}o\u{304}u\u{304}",
+    "A\u{304}E\u{304}I\u{304}O\u{304}U\u{304}",
+  )
+
+  expect parse_spelling(typed) == ['ā', 'ē', 'ī', 'ō', 'ū']
+}
+
+test "a macron on any other letter is refused, and so is a breve" {
+  word = each("vodă", "y\u{304}", "ä\u{304}", "n\u{304}", "ā\u{304}", "\u{304}a")
+  expect parse("man = tāne\nwater = {word}") fails BadLine {
+    number: 2,
+    mistake: :unknown_letter(_),
+  }
+}
+
 test "a comment ends at a lone carriage return" {
   expect pairs(parse("# Latin\rwater = aqua\rfish = piscis\r")) == ["water=aqua", "fish=piscis"]
 }
@@ -64,7 +86,7 @@ test "the settlers have just these vowels and consonants" {
     .filled_by(0x3000, code => Char.of(u32(code)) else panic("these are all characters"))
     .filter(is_letter)
 
-  expect written(letters.filter(sounds.is_vowel)) == "aeiouàáâãäåæèéêëìíîïòóôõöøùúûü"
+  expect written(letters.filter(sounds.is_vowel)) == "aeiouàáâãäåæèéêëìíîïòóôõöøùúûüāēīōū"
   expect written(letters.filter(letter => not sounds.is_vowel(letter)))
     == "'bcdfghjklmnpqrstvwxyzßçðñþčŋšž"
 }
