@@ -69,5 +69,9 @@ test "a bad or missing file of words is reported before the screen is taken" {
   Fs.files["latin.txt"] = copy "water = aqua\nfish = p1scis".bytes
   expect main() == 2
   expect Log.lines[1] == "islands: line 2 of the words: the settlers have no letter 1"
+
+  Fs.files["latin.txt"] = copy "man = tāne\nfish = iʻa\nwater = vodă".bytes
+  expect main() == 2
+  expect Log.lines[2] == "islands: line 3 of the words: the settlers have no letter ă"
   expect Stdout.out.is_empty()
 }

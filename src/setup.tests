@@ -33,6 +33,16 @@ test "a word can be respelled with a long vowel" {
   expect sitting.setup.words[0].spelling == ['t', 'ā', 'n', 'e']
 }
 
+test "a word can be respelled with a curly apostrophe" {
+  expect Sitting().press("eka’i\r").contains("water ka'i")
+}
+
+test "the first screen shows the words of a file as the settlers spell them" {
+  supplied = vocabulary.parse("man = tāne\nmother = MĀTER\nfish = iʻa\nlead = ka’i")
+  screen = Sitting { ..Sitting(), setup: Setup.new(supplied, 1) }.press("")
+  expect screen.contains(each("man tāne ", "mother māter ", "fish i'a ", "lead ka'i "))
+}
+
 test "a spelling that's refused or given up leaves the word as it was" {
   var sitting = Sitting()
   before = copy sitting.setup.words

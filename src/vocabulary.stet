@@ -56,8 +56,12 @@ pub data BadLine { number: Int, mistake: Mistake }
 
 fn tidied(typed: Str) -> Text { unicode.nfc(unicode.lower(unicode.trim(typed))) }
 
+// Curly quotes, the ʻokina and the modifier apostrophe, which a spelling reads as the plain one.
+const apostrophes = "’‘ʻʼ"
+
 pub fn parse_spelling(typed: Str) -> Spelling {
-  letters = tidied(typed).char_list()
+  letters =
+    tidied(typed).char_list().map(char => if apostrophes.chars.has(char) { '\'' } else { char })
   if letters.first_where(letter => not is_letter(letter)) is some(unknown) {
     fail Mistake.unknown_letter(unknown)
   }

@@ -42,6 +42,17 @@ test "a macron on any other letter is refused, and so is a breve" {
   }
 }
 
+test "four other marks are the plain apostrophe in a spelling, and stay as typed in a meaning" {
+  mark = each("\u{2019}", "\u{2018}", "\u{2bb}", "\u{2bc}")
+  expect pairs(parse("i{mark}a\nship{mark}s cat = {mark}a{mark}"))
+    == ["i{mark}a=i'a", "ship{mark}s cat='a'"]
+}
+
+test "no other mark is an apostrophe" {
+  mark = each('`', '´', '′', '‛', '”', 'ʽ')
+  expect parse_spelling("i{mark}a") fails :unknown_letter(_)
+}
+
 test "a comment ends at a lone carriage return" {
   expect pairs(parse("# Latin\rwater = aqua\rfish = piscis\r")) == ["water=aqua", "fish=piscis"]
 }
