@@ -1,12 +1,12 @@
 // All that has happened to the villages' speech, in order. Only the proofs keep this list, so it
 // costs a game nothing.
 import ./chart { Site }
-import ./sounds { Change }
+import ./sounds { Habit }
 import ./vocabulary { Meaning }
 import ./words { Step, replayed }
 
 // `wave` is the change's position in the world's record.
-pub type Deed = took_up(wave: Size, change: Change) | borrowed(meaning: Meaning, lender: Site)
+pub type Deed = took_up(wave: Size, habit: Habit) | borrowed(meaning: Meaning, lender: Site)
 
 // Something that the village at `site` did.
 pub data Event { year: Int, site: Site, deed: Deed }
@@ -23,8 +23,8 @@ pub spec fn history_after(
   earlier = events[..events.size - 1]
   steps = history_after(earlier, ancestor, site, meaning)
   match last.deed {
-    :took_up(_, change) if last.site == site and change.fits(replayed(ancestor, steps)) =>
-      steps + [Step { year: last.year, site, cause: :changed(change) }]
+    :took_up(_, habit) if last.site == site and habit.change.fits(replayed(ancestor, steps)) =>
+      steps + [Step { year: last.year, site, cause: :changed(habit) }]
     :borrowed(lent, lender) if last.site == site and lent == meaning => history_after(
       earlier, ancestor, lender, meaning,
     ) + [Step { year: last.year, site, cause: :borrowed(lender) }]

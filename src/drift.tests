@@ -21,6 +21,9 @@ fn can_meet(works: Set<Work>, a: Site, b: Site) -> Bool {
 // Checks one turn against the spec, from the world before and after it alone.
 fn check_turn(before: World, after: World) {
   expect after.year == before.year + 5 and after.works == before.works
+  names = after.waves.map(wave => "{wave.habit}")
+  expect Set.of(names).size == names.size
+  expect names[..before.waves.size] == before.waves.map(wave => "{wave.habit}")
   for index, wave in after.waves {
     for site in Site.all {
       had_it = before.waves.get(index) is some(earlier) and earlier.has_reached(site)
@@ -40,7 +43,13 @@ fn check_turn(before: World, after: World) {
   for site in Site.all {
     taken_up = after.waves.filter(wave => wave.arrival(site)?.year == after.year)
     for meaning, word in after.words(site) {
-      check_word(before.word(site, meaning), word, site, taken_up.map(wave => wave.change), after)
+      check_word(
+        before.word(site, meaning),
+        word,
+        site,
+        taken_up.map(wave => wave.habit.change),
+        after,
+      )
     }
   }
 }
@@ -55,11 +64,12 @@ fn check_word(before: Word, after: Word, site: Site, taken_up: [Change], world: 
   for step in fresh {
     match step.cause {
       :borrowed(lender) => expect can_meet(world.works, lender, step.site)
-      // A change is listed at most once for each of its beginnings that has just reached the
-      // village.
-      :changed(change) => expect fresh.count(other => other == step) <= world.waves.count(
-        wave => wave.change == change and wave.arrival(step.site)?.year == world.year
-      )
+      // The step is listed once, and names one change, which has just reached the village.
+      :changed(habit) => {
+        named = world.waves.filter(wave => wave.habit == habit)
+        expect named.size == 1 and named[0].arrival(step.site)?.year == world.year
+        expect fresh.count(other => other == step) == 1
+      }
     }
   }
 
@@ -130,7 +140,9 @@ test "a village that has a change doesn't take it up again, however long it's ca
   pass_turns(edit world, 30, edit rng)
   for site in [Site.alder, :brine] {
     times = world.words(site).map(word => {
-      word.history.count(step => step.site == site and step.cause == :changed(doubling))
+      word.history.count(
+        step => step.site == site and step.cause is :changed(habit) and habit.change == doubling
+      )
     })
 
     expect times.max() == 1

@@ -12,7 +12,7 @@ fn lines(word: Word) -> List<List<Run>> {
   for step in word.history {
     occasions.push("{step.year} {step.site.title.pad_end(5)}")
     causes.push(match step.cause {
-      :changed(change) => Run { text: "{change}" }
+      :changed(habit) => Run { text: "{habit}" }
       :borrowed(lender) => Run {
         text: "borrowed from {lender.title}",
         style: Style { color: :cyan },

@@ -31,7 +31,7 @@ fn is_in_place(place: Str, before: [Char], after: [Char]) -> Bool {
 }
 
 fn by_hand(word: Str, rule: Str) -> Text {
-  parts = rule.words().list()
+  parts = rule.cut('(').0.words().list()
   (replacement, place) = if parts[1] == "lost" { ("", parts[2..]) } else { (parts[2], parts[3..]) }
   letters = word.char_list()
   var changed = ""

@@ -66,7 +66,7 @@ test "with --seed 1 and no moves, Dune takes up two changes that read alike in 9
   var game = seeded(1)
   while game.world.year < 905 { game.pass_turn() }
   alike = game.world.waves.filter(wave => {
-    "{wave.change}" == "a → o as first vowel" and wave.arrival(:dune)?.year == 905
+    "{wave.habit.change}" == "a → o as first vowel" and wave.arrival(:dune)?.year == 905
   })
 
   expect alike.map(wave => (wave.origin, wave.year)) == [(:gull, 805), (:cairn, 860)]
@@ -95,7 +95,7 @@ fn fingerprint(seed: Int, word_file: Str) -> u32 {
   }
 
   var record = "{game.coins}"
-  for wave in game.world.waves { record.add(" {wave.change}") }
+  for wave in game.world.waves { record.add(" {wave.habit.change}") }
   for site in Site.all {
     for wave in game.world.waves { record.add(" {wave.arrival(site)?.year else -1}") }
     for word in game.world.words(site) {

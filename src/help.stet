@@ -27,6 +27,10 @@ const topics: List<(Text, Text)> = [
     "A change alters every matching word that a village has. For {catching_years} years after that it shows orange, and visitors can catch it, on foot within an island or by an open ferry.",
   ),
   (
+    "(2) (3)",
+    "A number after a change means that it reads like an earlier one but began separately: (2) was the second to begin, and so on.",
+  ),
+  (
     "Tongues",
     "Villages that understand {same_tongue}% of each other speak one tongue, and so does a chain of them.",
   ),

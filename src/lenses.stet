@@ -101,7 +101,7 @@ fn changes_panel(app: App) {
     is_spreading = reach < site_count and Site.all.any(site => will_be_catching(app, wave, site))
     [
       Run { text: "{wave.year} ".pad_start(5), style: Style { dim: true } },
-      Run { text: "{wave.change} ".pad_end(27) },
+      Run { text: "{wave.habit} ".pad_end(27) },
       Run { text: "{reach}/{site_count}".pad_start(5) },
       Run { text: if is_spreading { " new" } else { "" }, style: Style { color: catching_color } },
     ]

@@ -49,7 +49,7 @@ pub fn news(app: App) {
   wave = app.game.world.waves.last()
     else return ui.label("The settlers have landed. Space starts and stops the years.")
 
-  ui.label("In {wave.year}, {wave.origin.title} began a new habit: {wave.change}.")
+  ui.label("In {wave.year}, {wave.origin.title} began a new habit: {wave.habit}.")
 }
 
 // Each pair is a key and what it does.

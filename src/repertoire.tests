@@ -38,6 +38,7 @@ test "a long vowel drifts, even where only its length tells two words apart" {
 
 test "no change is listed twice, or does nothing" {
   expect Set.of(changes).size == changes.size
+  expect Set.of(changes.map(change => "{change}")).size == changes.size
   expect changes.all(change => change.to != :one(change.from))
 }
 

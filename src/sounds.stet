@@ -86,6 +86,16 @@ pub Change is Shown {
   }
 }
 
+// One beginning of a change. `number` counts the game's beginnings of that change, from 1.
+pub data Habit { change: Change, number: Int }
+
+// The name by which the player knows it.
+pub Habit is Shown {
+  fn text(self) -> Text {
+    if @number == 1 { "{@change}" } else { "{@change} ({@number})" }
+  }
+}
+
 fn Change.affects(self, word: [Char], at: Size) -> Bool {
   require at < word.size
 

@@ -2,7 +2,7 @@
 import random
 import ./chart { Site }
 import ./game { Aim, Game }
-import ./helpers { settled }
+import ./helpers { seeded, settled }
 import ./sounds { written }
 import ./vocabulary { is_letter }
 import ./words { Word }
@@ -166,7 +166,7 @@ test "the newest change is in the news" {
   var player = Player()
   screen = player.press("n".repeat(20))
   wave = player.app.game.world.waves.last() else panic("no change in a century")
-  expect screen.contains("{wave.origin.title} began a new habit: {wave.change}.")
+  expect screen.contains("{wave.origin.title} began a new habit: {wave.habit}.")
 }
 
 test "a long history is cut short in its panel, and whole on its page, where time stands still" {
@@ -189,9 +189,9 @@ fn history_lines(word: Word) -> List<Text> {
   var spelling = copy word.ancestor
   var lines: List<Text> = ["Settlers {written(spelling)} the ancestor"]
   for step in word.history {
-    if step.cause is :changed(change) { spelling = change.apply(spelling) }
+    if step.cause is :changed(habit) { spelling = habit.change.apply(spelling) }
     cause = match step.cause {
-      :changed(change) => "{change}"
+      :changed(habit) => "{habit}"
       :borrowed(lender) => "borrowed from {lender.title}"
     }
 
@@ -236,6 +236,40 @@ test "the history that's shown is the chosen word's in the chosen village, line 
   expect loans > 0 and 0 < cut_short < 10
 }
 
+// Returns a player who has made no move by `year`, with --seed 7.
+fn idle_until(year: Int) -> Player {
+  var player = Player { app: App { game: seeded(7) }, session: ui.Session.new((80, 24)) }
+  while player.app.game.world.year < year { player.app.pass_turn() }
+  player
+}
+
+test "the second change with a wording has its number in the news and in the list" {
+  expect idle_until(125)
+    .press()
+    .contains("In 125, Fern began a new habit: t → st between vowels (2).")
+
+  var player = idle_until(300), screens = player.press("\t\t")
+  for _ in player.app.game.world.waves { screens.add(player.press(down)) }
+  expect screens.contains("▸  75 t → st between vowels  ")
+  expect screens.contains("▸ 125 t → st between vowels (2) ")
+}
+
+test "a history names the change that the word underwent, also where the word was lent" {
+  var player = idle_until(300)
+  expect history_in(player.press(down + right.repeat(5) + "h"))
+    .has("125 Fern hasta t → st between vowels (2)")
+  expect history_in(player.press(left)).has("160 Eddy hasta t → st between vowels")
+
+  in_dune = history_in(player.press(left))
+  expect in_dune.has("160 Eddy hasta t → st between vowels")
+  expect in_dune.any(line => line.starts_with("180 Dune ") and line.ends_with("borrowed from Eddy"))
+}
+
+test "the help says what a change's number means" {
+  var player = Player()
+  expect player.press("?" + page_end).contains("A number after a change means")
+}
+
 test "the lens of tongues shows how well the chosen village understands each other one" {
   var player = Player()
   expect map_in(player.press("\t")).count("A 100%") == 10
@@ -259,7 +293,7 @@ test "the lens of changes shows where one began, and who taught it to whom" {
   expect player.app.wave == waves.size - 1
 
   screen = player.press(down.repeat(100))
-  expect screen.contains("{waves[0].change}") and map_in(screen).contains("began {waves[0].year}")
+  expect screen.contains("{waves[0].habit}") and map_in(screen).contains("began {waves[0].year}")
   for site in Site.all {
     if waves[0].arrival(site) is some(arrival) and arrival.teacher is some(teacher) {
       expect map_in(screen).contains("{teacher.title} {arrival.year}")

@@ -1,8 +1,8 @@
 // A word as one village says it, with the history of how it got that way.
 import ./chart { Site }
-import ./sounds { Change, Spelling }
+import ./sounds { Habit, Spelling }
 
-pub type Cause = changed(Change) | borrowed(lender: Site)
+pub type Cause = changed(Habit) | borrowed(lender: Site)
 
 // Something that happened to a word in the village at `site`.
 pub data Step { year: Int, site: Site, cause: Cause }
@@ -19,7 +19,7 @@ pub type Word {
 pub spec fn replayed(ancestor: [Char], steps: [Step]) -> [Char] {
   last = steps.last() else return ancestor
   earlier = replayed(ancestor, steps[..steps.size - 1])
-  if last.cause is :changed(change) { change.applied(earlier) } else { earlier }
+  if last.cause is :changed(habit) { habit.change.applied(earlier) } else { earlier }
 }
 
 pub fn Word.new(ancestor: Spelling) -> Word {
@@ -30,19 +30,19 @@ pub fn Word.new(ancestor: Spelling) -> Word {
 
 // It's the same word as `before`, respelled by the change. Its history has gained that change if it
 // matched, and nothing else.
-pub spec fn Word.has_undergone(self, before: Word, change: Change, site: Site, year: Int) -> Bool {
-  step = Step { year, site, cause: :changed(change) }
+pub spec fn Word.has_undergone(self, before: Word, habit: Habit, site: Site, year: Int) -> Bool {
+  step = Step { year, site, cause: :changed(habit) }
   @ancestor == before.ancestor
-    and @spelling == change.applied(before.spelling)
+    and @spelling == habit.change.applied(before.spelling)
     and @history
-      == if change.fits(before.spelling) { before.history + [step] } else { before.history }
+      == if habit.change.fits(before.spelling) { before.history + [step] } else { before.history }
 }
 
-pub fn Word.undergo(edit self, change: Change, site: Site, year: Int) {
-  claim @has_undergone(old self, change, site, year)
+pub fn Word.undergo(edit self, habit: Habit, site: Site, year: Int) {
+  claim @has_undergone(old self, habit, site, year)
 
-  if change.matches(@spelling) { @history.push(Step { year, site, cause: :changed(change) }) }
-  @spelling = change.apply(@spelling)
+  if habit.change.matches(@spelling) { @history.push(Step { year, site, cause: :changed(habit) }) }
+  @spelling = habit.change.apply(@spelling)
 }
 
 // It's the lender's word, with all of its history and then the loan.
@@ -68,7 +68,7 @@ pub fn Word.stages(self) -> List<Spelling> {
   var stages: List<Spelling> = [@ancestor]
   for done, step in @history {
     stages.push(match step.cause {
-      :changed(change) => change.apply(stages[done])
+      :changed(habit) => habit.change.apply(stages[done])
       :borrowed(_) => stages[done]
     })
   }

@@ -1,7 +1,11 @@
-import ./sounds { written }
+import ./sounds { Change, written }
 
-const voicing = Change { from: 'p', to: :one('b'), place: :between_vowels }
-const clipping = Change { from: 'u', to: :lost, place: :weak_ending }
+const voicing = Habit {
+  change: Change { from: 'p', to: :one('b'), place: :between_vowels },
+  number: 1,
+}
+
+const clipping = Habit { change: Change { from: 'u', to: :lost, place: :weak_ending }, number: 2 }
 
 test "a history lists the changes that matched, and a loan keeps the lender's" {
   var lenders = Word.new("tapu".char_list())

@@ -2,7 +2,7 @@
 // can alter a village's words.
 import ./chart { Lane, Site, site_count }
 import ./chronicle { Event, history_after, times_taken_up }
-import ./sounds { Change }
+import ./sounds { Change, Habit }
 import ./vocabulary { Meaning, Vocabulary, word_count }
 import ./words { Word }
 
@@ -15,7 +15,7 @@ pub type Work = ferry(Lane) | market(Site) | school(Site)
 pub data Arrival { year: Int, teacher: Site? }
 
 // A sound change, and how far it has spread.
-pub data Wave { change: Change, origin: Site, year: Int, arrivals: [Arrival?; site_count] }
+pub data Wave { habit: Habit, origin: Site, year: Int, arrivals: [Arrival?; site_count] }
 
 pub fn Wave.arrival(self, site: Site) -> Arrival? { @arrivals[Int(site)] }
 pub fn Wave.has_reached(self, site: Site) -> Bool { @arrival(site) is not none }
@@ -35,9 +35,9 @@ pub spec fn Wave.had_reached(self, site: Site, year: Int) -> Bool {
   @arrival(site) is some(arrival) and arrival.year < year
 }
 
-// It's the same change, from the same beginning.
+// It's the same change, by the same name and from the same beginning.
 pub spec fn Wave.continues(self, earlier: Wave) -> Bool {
-  @change == earlier.change and @origin == earlier.origin and @year == earlier.year
+  @habit == earlier.habit and @origin == earlier.origin and @year == earlier.year
 }
 
 type Speech = List<Word> where it.size == word_count
@@ -68,9 +68,9 @@ pub type World {
   }
   // What it took up is the change in the record, in the year that the record gives.
   claim every event in @events {
-    if event.deed is :took_up(wave, change) {
+    if event.deed is :took_up(wave, habit) {
       wave < @waves.size
-        and @waves[wave].change == change
+        and @waves[wave].habit == habit
         and @waves[wave].arrival(event.site)?.year == event.year
     }
   }
@@ -120,10 +120,10 @@ pub fn World.are_in_contact(self, a: Site, b: Site) -> Bool {
 }
 
 // Every word at `site` has undergone the change, and every other village's words are as they were.
-spec fn has_taken_up(before: World, after: World, site: Site, change: Change) -> Bool {
+spec fn has_taken_up(before: World, after: World, site: Site, habit: Habit) -> Bool {
   every village: Site, meaning: Meaning {
     if village == site {
-      after.word(site, meaning).has_undergone(before.word(site, meaning), change, site, before.year)
+      after.word(site, meaning).has_undergone(before.word(site, meaning), habit, site, before.year)
     } else {
       after.word(village, meaning) == before.word(village, meaning)
     }
@@ -131,21 +131,22 @@ spec fn has_taken_up(before: World, after: World, site: Site, change: Change) ->
 }
 
 pub fn World.start_change(edit self, site: Site, change: Change) {
-  claim has_taken_up(old self, self, site, change)
+  claim @waves.last() is some(begun) and has_taken_up(old self, self, site, begun.habit)
 
   // The record gains one change, which only this village has, and the older ones are as they were.
   claim @waves.size == (old @waves).size + 1 and (old @waves).is_prefix_of(@waves)
   claim @waves.last() is some(begun)
-    and begun.change == change
+    and begun.habit.change == change
     and begun.origin == site
     and begun.year == @year
     and every village: Site { begun.has_reached(village) == (village == site) }
 
-  var wave = Wave { change, origin: site, year: @year, arrivals: [none; site_count] }
+  habit = Habit { change, number: 1 + @waves.count(earlier => earlier.habit.change == change) }
+  var wave = Wave { habit, origin: site, year: @year, arrivals: [none; site_count] }
   wave.arrivals[Int(site)] = Arrival { year: @year, teacher: none }
-  @events = proof_only(@events + [Event { year: @year, site, deed: :took_up(@waves.size, change) }])
+  @events = proof_only(@events + [Event { year: @year, site, deed: :took_up(@waves.size, habit) }])
   @waves.push(wave)
-  take_up(edit @speech[Int(site)], change, site, @year)
+  take_up(edit @speech[Int(site)], habit, site, @year)
 }
 
 // `wave` is a position in `waves`.
@@ -153,7 +154,7 @@ pub fn World.pass_on(edit self, wave: Size, teacher: Site, learner: Site) {
   require wave < @waves.size
   proved require @are_in_contact(teacher, learner)
   proved require @waves[wave].had_reached(teacher, @year) and not @waves[wave].has_reached(learner)
-  claim has_taken_up(old self, self, learner, (old @waves)[wave].change)
+  claim has_taken_up(old self, self, learner, (old @waves)[wave].habit)
 
   // The record gains this one arrival, and is otherwise as it was.
   claim @waves.size == (old @waves).size
@@ -169,18 +170,18 @@ pub fn World.pass_on(edit self, wave: Size, teacher: Site, learner: Site) {
   }
 
   @waves[wave].arrivals[Int(learner)] = Arrival { year: @year, teacher }
-  change = @waves[wave].change
+  habit = @waves[wave].habit
   @events =
-    proof_only(@events + [Event { year: @year, site: learner, deed: :took_up(wave, change) }])
-  take_up(edit @speech[Int(learner)], change, learner, @year)
+    proof_only(@events + [Event { year: @year, site: learner, deed: :took_up(wave, habit) }])
+  take_up(edit @speech[Int(learner)], habit, learner, @year)
 }
 
-fn take_up(edit speech: Speech, change: Change, site: Site, year: Int) {
+fn take_up(edit speech: Speech, habit: Habit, site: Site, year: Int) {
   claim every meaning: Meaning {
-    speech[meaning].has_undergone((old speech)[meaning], change, site, year)
+    speech[meaning].has_undergone((old speech)[meaning], habit, site, year)
   }
 
-  for edit word in speech { word.undergo(change, site, year) }
+  for edit word in speech { word.undergo(habit, site, year) }
 }
 
 pub fn World.lend(edit self, meaning: Meaning, lender: Site, borrower: Site) {

@@ -56,6 +56,40 @@ test "each beginning is a change of its own, which a village takes up even if it
   expect world.said(:brine) == "ka pipi man" and world.said(:alder) == "kaa pipi man"
 }
 
+test "changes that read alike are numbered as they begin, within one year too" {
+  var world = settled()
+  world.start_change(:jetty, voicing)
+  world.start_change(:alder, Change { ..voicing, place: :first })
+  world.begin_turn()
+  world.start_change(:dune, voicing)
+  world.start_change(:alder, voicing)
+  world.begin_turn()
+  world.pass_on(3, :alder, :brine)
+  world.start_change(:jetty, voicing)
+  expect world.waves.map(wave => "{wave.habit}") == [
+    "p → b between vowels",
+    "p → b at the start",
+    "p → b between vowels (2)",
+    "p → b between vowels (3)",
+    "p → b between vowels (4)",
+  ]
+}
+
+test "a history says which of two changes that read alike made each step, also after a loan" {
+  clipping = Change { from: 'a', to: :lost, place: :last }
+  var world = settled("kaaa")
+  world.start_change(:alder, clipping)
+  world.start_change(:brine, clipping)
+  world.begin_turn()
+  world.pass_on(0, :alder, :brine)
+  world.lend(0, :brine, :alder)
+  expect world.word(:alder, 0).history.map(step => step.cause) == [
+    :changed(Habit { change: clipping, number: 2 }),
+    :changed(Habit { change: clipping, number: 1 }),
+    :borrowed(:brine),
+  ]
+}
+
 test "a word that's borrowed after a change escapes it" {
   var world = settled("tapu\npipi\nmano")
   world.start_change(:alder, voicing)
@@ -78,7 +112,7 @@ test "a word keeps the settlers' ancestor, and lists each change and loan with i
   world.lend(0, :alder, :brine)
   expect written(world.word(:brine, 0).ancestor) == "tapu"
   expect world.word(:brine, 0).history == [
-    Step { year: 0, site: :alder, cause: :changed(voicing) },
+    Step { year: 0, site: :alder, cause: :changed(Habit { change: voicing, number: 1 }) },
     Step { year: 5, site: :brine, cause: :borrowed(:alder) },
   ]
   expect world.word(:alder, 0).history.size == 1 and world.word(:alder, 2).history.is_empty()
