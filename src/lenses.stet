@@ -6,7 +6,7 @@ import ./chart { Site, site_count }
 import ./drift
 import ./etymology
 import ./map { Caption }
-import ./sounds { written }
+import ./sounds { Habit, written }
 import ./world { Wave, years_per_turn }
 
 const group_colors: [u8; site_count] = [230, 153, 218, 157, 222, 183, 123, 216, 252, 191]
@@ -99,13 +99,18 @@ fn changes_panel(app: App) {
     wave = waves[waves.size - 1 - index]
     reach = Site.all.count(site => wave.has_reached(site))
     is_spreading = reach < site_count and Site.all.any(site => will_be_catching(app, wave, site))
-    [
-      Run { text: "{wave.year} ".pad_start(5), style: Style { dim: true } },
-      Run { text: "{wave.habit} ".pad_end(27) },
-      Run { text: "{reach}/{site_count}".pad_start(5) },
-      Run { text: if is_spreading { " new" } else { "" }, style: Style { color: catching_color } },
-    ]
+    change_row(wave.year, wave.habit, reach, is_spreading)
   })
+}
+
+// A long name takes up the padding before its reach, and only then pushes that to the right.
+fn change_row(year: Int, habit: Habit, reach: Int, is_spreading: Bool) -> List<Run> {
+  share = "{reach}/{site_count}"
+  [
+    Run { text: "{year} ".pad_start(5), style: Style { dim: true } },
+    Run { text: "{habit} ".pad_end(32 - share.size) + share },
+    Run { text: if is_spreading { " new" } else { "" }, style: Style { color: catching_color } },
+  ]
 }
 
 // Shows the rows around the chosen one.

@@ -239,7 +239,7 @@ test "the history that's shown is the chosen word's in the chosen village, line 
 // Returns a player who has made no move by `year`, with --seed 7.
 fn idle_until(year: Int) -> Player {
   var player = Player { app: App { game: seeded(7) }, session: ui.Session.new((80, 24)) }
-  while player.app.game.world.year < year { player.app.pass_turn() }
+  while player.app.game.world.year < year { player.app.game.pass_turn() }
   player
 }
 
@@ -252,6 +252,19 @@ test "the second change with a wording has its number in the news and in the lis
   for _ in player.app.game.world.waves { screens.add(player.press(down)) }
   expect screens.contains("▸  75 t → st between vowels  ")
   expect screens.contains("▸ 125 t → st between vowels (2) ")
+}
+
+test "at 80 by 24, the list shows every change of a long game by its whole name, with its reach" {
+  var player = idle_until(2000)
+  waves = copy player.app.game.world.waves
+  _ = player.press("\t\t")
+  for wave in reverse waves {
+    reach = Site.all.count(site => wave.has_reached(site))
+    expect player.press().words().list().join(" ").contains("{wave.year} {wave.habit} {reach}/10")
+    _ = player.press(down)
+  }
+
+  expect waves.any(wave => "{wave.habit}".char_count() >= 29)
 }
 
 test "a history names the change that the word underwent, also where the word was lent" {
