@@ -34,7 +34,8 @@
 - A loan brings the lender's history, and the history of the word that it replaces is dropped.
 - The first change with a wording has that for its name. The second to begin has " (2)" after it, and
   so on, also within one year. It has that name in the list of changes, the news and every history.
-  At 80 by 24, the list shows each name whole, with its reach.
+  At 80 by 24, the list shows each name whole, with its reach. Where the history under the map has no
+  room for a name, it shortens the wording and keeps the number. The history's page has it whole.
 - A change is catching for 100 years after a village takes it up, beginning with the next turn. A
   word that the village borrows later escapes that change.
 - A word can undergo one change twice, if it's lent from a village that has the change to one that

@@ -89,11 +89,13 @@ pub Change is Shown {
 // One beginning of a change. `number` counts the game's beginnings of that change, from 1.
 pub data Habit { change: Change, number: Int }
 
-// The name by which the player knows it.
+// What its name has after the change's wording.
+pub fn Habit.suffix(self) -> Text {
+  if @number == 1 { "" } else { " ({@number})" }
+}
+
 pub Habit is Shown {
-  fn text(self) -> Text {
-    if @number == 1 { "{@change}" } else { "{@change} ({@number})" }
-  }
+  fn text(self) -> Text { "{@change}{@suffix()}" }
 }
 
 fn Change.affects(self, word: [Char], at: Size) -> Bool {

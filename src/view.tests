@@ -278,6 +278,25 @@ test "a history names the change that the word underwent, also where the word wa
   expect in_dune.any(line => line.starts_with("180 Dune ") and line.ends_with("borrowed from Eddy"))
 }
 
+test "the history under the map shortens a change's wording, and keeps its number" {
+  var player = idle_until(1000), shortened = 0
+  for meaning in 0..100 {
+    history = copy player.app.game.world.word(:alder, meaning).history
+    rows = history_in(player.press())
+    for back in 1..=min(history.size, 4) {
+      (step, row) = (history[history.size - back], rows[rows.size - back])
+      :changed(habit) = step.cause else continue
+      if habit.number == 1 { continue }
+      expect row.ends_with(" {habit}") or row.ends_with("… ({habit.number})")
+      if row.contains("…") { shortened += 1 }
+    }
+
+    _ = player.press(down)
+  }
+
+  expect shortened > 0
+}
+
 test "the help says what a change's number means" {
   var player = Player()
   expect player.press("?" + page_end).contains("A number after a change means")
