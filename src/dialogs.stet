@@ -1,4 +1,4 @@
-// The dialogs that can cover a game.
+// The dialogs that can cover a game. The first screen has the one about quitting too.
 import extra/term_ui as ui
 import extra/tui { Style }
 import ./app { App }
@@ -30,11 +30,12 @@ pub fn verdict(edit app: App) {
   })
 }
 
-pub fn quitting(edit app: App) {
+// Asks whether to quit, with a warning of what that would lose. `stay` has to close the dialog.
+pub fn quitting(warning: Str, stay: fn()) {
   ui.dialog("quitting", "Leave the islands?", gap: 1, () => {
-    ui.text("The game isn't saved.")
+    ui.text(warning)
     key_line([("y", "quit"), ("esc", "stay")])
     if ui.is_pressed(:char('y')) { ui.quit() }
-    if ui.is_pressed(:char('n')) or ui.is_pressed(:escape) { app.dialog = none }
+    if ui.is_pressed(:char('n')) or ui.is_pressed(:escape) { stay() }
   })
 }

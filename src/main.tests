@@ -20,6 +20,15 @@ test "q quits, and the terminal is put back" {
   expect Stdout.out.contains("Alder")
 }
 
+test "q and then y leave a first screen that has a respelled word" {
+  run_as_written()
+  Env.arguments = ["--seed", "7"]
+  Stdin.after(1s, "ezuzu\rq")
+  Stdin.after(2s, "y")
+  expect main() == 0 and Terminal.mode is :normal
+  expect Stdout.out.contains("respelled") and not Stdout.out.contains("Alder")
+}
+
 test "Ctrl-C isn't a success" {
   run_as_written()
   Stdin.after(1s, "\x03")

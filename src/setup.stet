@@ -2,6 +2,7 @@
 import random { Rng }
 import extra/term_ui as ui
 import extra/tui { Style }
+import ./dialogs
 import ./game { Aim, Game, judgment_year, tongues_needed, understanding_needed }
 import ./panels { key_line }
 import ./sounds { written }
@@ -11,12 +12,15 @@ const cell_width = 19
 
 pub type Setup {
   words: Vocabulary,
+  // The words as they were before any was respelled.
+  first_words: Vocabulary,
   rng: Rng,
   aim: Aim = :trade,
   meaning: Meaning = 0,
   // What the player has typed, while they're respelling the chosen word.
   draft: Text? = none,
   warning: Text = "",
+  is_quitting: Bool = false,
 }
 
 pub fn Setup.new(supplied: [Entry], seed: Int) -> Setup {
@@ -24,7 +28,7 @@ pub fn Setup.new(supplied: [Entry], seed: Int) -> Setup {
 
   var rng = random.new(seed)
   words = vocabulary.complete(supplied, edit rng)
-  Setup { words, rng }
+  Setup { words, first_words: words, rng }
 }
 
 fn Setup.respell(edit self, typed: Str) {
@@ -65,10 +69,17 @@ pub fn show(edit setup: Setup) -> Game? {
   })
 
   if setup.draft is not none { respelling_dialog(edit setup) }
+  if setup.is_quitting {
+    dialogs.quitting("The respelled words will be lost.", () => { setup.is_quitting = false })
+  }
+
   if ui.is_pressed(:char('t')) { setup.aim = :trade }
   if ui.is_pressed(:char('b')) { setup.aim = :babel }
   if ui.is_pressed(:char('e')) { (setup.draft, setup.warning) = ("", "") }
-  if ui.is_pressed(:char('q')) { ui.quit() }
+  if ui.is_pressed(:char('q')) {
+    if setup.words == setup.first_words { ui.quit() } else { setup.is_quitting = true }
+  }
+
   if ui.is_pressed(:enter) { Game.new(setup.words, setup.aim, setup.rng) } else { none }
 }
 

@@ -2,8 +2,8 @@ import ./chart
 
 type Sitting { setup: Setup, session: ui.Session, game: Game? = none }
 
-fn Sitting.new() -> Sitting {
-  Sitting { setup: Setup.new([], 1), session: ui.Session.new((80, 24)) }
+fn Sitting.new(seed: Int = 1) -> Sitting {
+  Sitting { setup: Setup.new([], seed), session: ui.Session.new((80, 24)) }
 }
 
 // Types the keys, and returns the text on the screen.
@@ -56,4 +56,52 @@ test "the last aim that's picked is the game's" {
   var sitting = Sitting()
   _ = sitting.press("bt\r")
   expect sitting.game?.aim == :trade
+}
+
+test "quitting asks first if a word is respelled, and going back keeps it" {
+  var sitting = Sitting(7)
+  expect sitting.press("ezuzu\rq").contains("The respelled words will be lost.")
+  expect sitting.press("\rb").contains("will be lost") and sitting.game is none
+
+  screen = sitting.press(each("\x1b", "n"))
+  expect screen.contains("water zuzu") and not screen.contains("will be lost")
+  expect sitting.setup.aim == :trade and not sitting.session.has_quit()
+
+  _ = sitting.press("qy")
+  expect sitting.session.has_quit()
+}
+
+test "no other key does anything while it asks" {
+  var sitting = Sitting()
+  _ = sitting.press("\x1b[Fezuzu\r")
+  behind = sitting.press("")
+  asking = sitting.press("q")
+  words = copy sitting.setup.words
+  for code in 0x20..0x7f {
+    key = Char(u8(code))
+    if key is not 'y' | 'n' { expect sitting.press("{key}") == asking }
+  }
+
+  for key in ["\r", "\t", "\x7f", "\x1b[A", "\x1b[B", "\x1b[C", "\x1b[D", "\x1b[H", "\x1b[5~"] {
+    expect sitting.press(key) == asking
+  }
+
+  expect sitting.press("n") == behind and sitting.setup.words == words
+  expect sitting.game is none and not sitting.session.has_quit()
+}
+
+test "quitting doesn't ask if every word is as the screen began with it" {
+  var sitting = Sitting(7)
+  expect sitting.press("").contains("water lošo")
+  _ = sitting.press(each("", "ezuzu\relošo\rb", "er2d2\r"))
+  if sitting.setup.draft is not none { _ = sitting.press("\x1b") }
+  _ = sitting.press("q")
+  expect sitting.session.has_quit()
+}
+
+test "a supplied word counts as respelled only once it differs from the file's" {
+  var sitting = Sitting { ..Sitting(), setup: Setup.new(vocabulary.parse("fish = iʻa"), 1) }
+  (keys, is_same) = each(("", true), ("eI’A\r", true), ("eia\r", false))
+  _ = sitting.press(keys + "q")
+  expect sitting.session.has_quit() == is_same
 }

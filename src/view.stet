@@ -32,7 +32,7 @@ pub fn show(edit app: App) {
   if ui.is_pressed(:char('q')) { app.dialog = :quitting }
   match app.dialog {
     some(:verdict) => dialogs.verdict(edit app)
-    some(:quitting) => dialogs.quitting(edit app)
+    some(:quitting) => dialogs.quitting("The game isn't saved.", () => { app.dialog = none })
     none => {}
   }
 }
