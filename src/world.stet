@@ -40,6 +40,22 @@ pub spec fn Wave.continues(self, earlier: Wave) -> Bool {
   @habit == earlier.habit and @origin == earlier.origin and @year == earlier.year
 }
 
+// Changes that read alike are numbered from 1, in the order in which they began.
+spec fn are_numbered_in_order(waves: [Wave]) -> Bool {
+  every index, wave in waves {
+    wave.habit.number == waves[..=index].count(other => other.habit.change == wave.habit.change)
+  }
+}
+
+proof fn numbers_are_within_count(waves: [Wave], change: Change) {
+  require are_numbered_in_order(waves)
+  claim every wave in waves {
+    if wave.habit.change == change {
+      wave.habit.number <= waves.count(other => other.habit.change == change)
+    }
+  }
+}
+
 type Speech = List<Word> where it.size == word_count
 
 pub type World {
@@ -56,6 +72,11 @@ pub type World {
   }
   claim every method { @vocabulary == old @vocabulary }
   claim every wave in @waves { wave.leads_back_to_origin() }
+  claim are_numbered_in_order(@waves)
+  // No two changes have the same name.
+  claim every index, wave in @waves {
+    every earlier in 0..index { @waves[earlier].habit != wave.habit }
+  }
   // A word's history lists all that has happened to it, and nothing else.
   claim every site: Site, meaning: Meaning {
     @speech[Int(site)][meaning].history
@@ -66,7 +87,8 @@ pub type World {
     times_taken_up(@events, site, wave)
       == if wave < @waves.size and @waves[wave].has_reached(site) { 1 } else { 0 }
   }
-  // What it took up is the change in the record, in the year that the record gives.
+  // What it took up is the change in the record, by that name and in the year that the record
+  // gives.
   claim every event in @events {
     if event.deed is :took_up(wave, habit) {
       wave < @waves.size
@@ -142,6 +164,10 @@ pub fn World.start_change(edit self, site: Site, change: Change) {
     and every village: Site { begun.has_reached(village) == (village == site) }
 
   habit = Habit { change, number: 1 + @waves.count(earlier => earlier.habit.change == change) }
+
+  // Its number is higher than that of any change that reads like it.
+  proof numbers_are_within_count(@waves, change)
+
   var wave = Wave { habit, origin: site, year: @year, arrivals: [none; site_count] }
   wave.arrivals[Int(site)] = Arrival { year: @year, teacher: none }
   @events = proof_only(@events + [Event { year: @year, site, deed: :took_up(@waves.size, habit) }])
