@@ -39,3 +39,11 @@ play("".join(f"thing {n} = {'tapuki' * (20 + n)}\n" for n in range(100)), [
     ("n" * 200, "A thousand years have passed"),
     ("\rd", "thing 9"),
 ])
+
+# The same with long vowels and ʻokinas, and a word that's respelled with a combining macron.
+play("".join(f"thing {n} = {'ʻĀpēkīōtū' * (20 + n)}\n" for n in range(100)), [
+    ("eta\u0304ne\rq", "The respelled words will be lost."),
+    ("n\r", "“thing 0” is tāne"),
+    ("n" * 200, "A thousand years have passed"),
+    ("\rd", "'āpēkīōtū"),
+])
