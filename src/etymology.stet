@@ -2,22 +2,17 @@
 import extra/term_ui as ui
 import extra/tui { Run, Style }
 import ./app { App }
-import ./sounds { Habit, written }
-import ./words { Word }
+import ./sounds { written }
+import ./words { Step, Word }
 
-// One line for the ancestor, and one for each step with the spelling that it left. The names of
-// changes are shortened to fit `width`, if there is one.
-fn lines(word: Word, width: Int? = none) -> List<List<Run>> {
+// One line for the ancestor, and one for each step with the spelling that it left.
+fn lines(word: Word) -> List<List<Run>> {
   var occasions: List<Text> = ["Settlers"]
-  for step in word.history { occasions.push("{step.year} {step.site.title.pad_end(5)}") }
-
-  stages = word.stages().map(stage => written(stage))
-  (occasion_width, stage_width) = (widest(occasions), widest(stages))
-  room = width.map(columns => columns - (occasion_width + 1) - (stage_width + 2))
   var causes: List<Run> = [Run { text: "the ancestor", style: Style { dim: true } }]
   for step in word.history {
+    occasions.push("{step.year} {step.site.title.pad_end(5)}")
     causes.push(match step.cause {
-      :changed(habit) => Run { text: name_within(habit, room) }
+      :changed(habit) => Run { text: "{habit}" }
       :borrowed(lender) => Run {
         text: "borrowed from {lender.title}",
         style: Style { color: :cyan },
@@ -25,6 +20,8 @@ fn lines(word: Word, width: Int? = none) -> List<List<Run>> {
     })
   }
 
+  stages = word.stages().map(stage => written(stage))
+  (occasion_width, stage_width) = (widest(occasions), widest(stages))
   List.filled_by(stages.size, at => [
     Run { text: "{occasions[at].pad_start(occasion_width)} ", style: Style { dim: true } },
     Run {
@@ -33,12 +30,6 @@ fn lines(word: Word, width: Int? = none) -> List<List<Run>> {
     },
     causes[at],
   ])
-}
-
-// It's the wording that's cut short, since only the number tells a change from those like it.
-fn name_within(habit: Habit, room: Int?) -> Text {
-  columns = room else return "{habit}"
-  tui.truncate("{habit.change}", max(columns - habit.suffix().size, 1)) + habit.suffix()
 }
 
 fn widest(texts: [Text]) -> Size {
@@ -53,16 +44,28 @@ fn title(app: App) -> Text {
 
 // Shows the ancestor, and as many of the latest steps as fit.
 pub fn panel(app: App) {
+  word = app.game.world.word(app.site, app.meaning)
+  rows = lines(word)
   ui.panel(title(app), width: :fill, height: :fill, () => ui.with_size((width, height) => {
-    rows = lines(app.game.world.word(app.site, app.meaning), width)
     ui.styled_text(rows[0], wraps: false)
     hidden = if rows.size > height { min(rows.size - height + 1, rows.size - 1) } else { 0 }
     if hidden > 0 {
       ui.label("        … {hidden} more steps: press h", style: Style { dim: true })
     }
 
-    for row in rows[1 + hidden..] { ui.styled_text(row, wraps: false) }
+    for at in hidden..word.history.size {
+      ui.styled_text(fitted(rows[1 + at], word.history[at], width), wraps: false)
+    }
   }))
+}
+
+// Where a step's line is too long, it's the wording that's cut short, since only the number tells a
+// change from those like it.
+fn fitted(take line: List<Run>, step: Step, width: Int) -> List<Run> {
+  :changed(habit) = step.cause else return line
+  room = width - line[0].text.char_count() - line[1].text.char_count() - habit.suffix().size
+  line[2].text = tui.truncate("{habit.change}", max(room, 1)) + habit.suffix()
+  line
 }
 
 // Shows every step.
