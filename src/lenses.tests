@@ -12,7 +12,7 @@ test "the list has room for any name and its reach, long after the verdict too" 
   (place, to) = (each(Place.all), each(Outcome.lost, :two('š', 'č')))
   if to is :lost and place is :anywhere | :first_vowel { return }
   for (year, number) in [(5, 1), (995, 9), (9995, 99), (99_995, 999)] {
-    habit = Habit { change: Change { from: 'ŋ', to, place }, number }
+    habit = Habit { change: Change { from: 'ŋ', to, place }, number: u32(number) }
     for reach in [9, 10] {
       shown = listed(change_row(year, habit, reach, reach < 10)).words().list().join(" ")
       expect shown.contains("{year} {habit} {reach}/10")

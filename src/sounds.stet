@@ -87,7 +87,8 @@ pub Change is Shown {
 }
 
 // One beginning of a change. `number` counts the game's beginnings of that change, from 1.
-pub data Habit { change: Change, number: Int }
+// It's narrow because every step of every history holds one.
+pub data Habit { change: Change, number: u32 }
 
 // What its name has after the change's wording.
 pub fn Habit.suffix(self) -> Text {

@@ -163,7 +163,7 @@ pub fn World.start_change(edit self, site: Site, change: Change) {
     and begun.year == @year
     and every village: Site { begun.has_reached(village) == (village == site) }
 
-  habit = Habit { change, number: 1 + @waves.count(earlier => earlier.habit.change == change) }
+  habit = Habit { change, number: u32(1 + @waves.count(earlier => earlier.habit.change == change)) }
 
   // Its number is higher than that of any change that reads like it.
   proof numbers_are_within_count(@waves, change)
