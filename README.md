@@ -22,6 +22,8 @@ makes a game repeatable:
     printf 'water = aqua\nfish = piscis\nharbor\n' > latin.txt
     tmp/main --words latin.txt --seed 7
 
+Words may have the long vowels ā, ē, ī, ō and ū, and ’, ‘, ʻ and ʼ are read as the plain apostrophe.
+
 | Key | What it does |
 |-|-|
 | Space, `n`, `+`, `-` | Run or stop the years, pass five of them, or change the pace |
@@ -34,7 +36,17 @@ makes a game repeatable:
 | `?`, `q` | Help, and quit |
 
 In the year 1000, you win at **trade** if the villages understand 70% of each other's speech on
-average, or at **Babel** if there are eight tongues.
+average, or at **Babel** if there are eight tongues. You may then play on.
+
+Two changes can read alike and yet have begun separately. The second to begin has "(2)" after it, the
+third "(3)", and so on.
+
+## Limits
+
+- Long words are cut short on the map and in the dictionary. A word's history has it whole.
+- Understanding goes by the first twelve sounds of each word.
+- The aims are tuned for invented words, so your own can make them easier or harder.
+- A game isn't saved.
 
 ## What's proved
 
@@ -47,7 +59,7 @@ average, or at **Babel** if there are eight tongues.
   village's words move.
 - A loan replaces just one word, with the lender's.
 - A word's history lists each change that matched it and each loan, in order, with the year and the
-  village, and nothing else.
+  village, and nothing else. Each step has the wording and the number of the very change that made it.
 - Replaying that history from the ancestor gives exactly the present spelling, and each spelling on the
   way is the replay up to that step.
 - No change wears a word away to nothing.
@@ -57,6 +69,9 @@ average, or at **Babel** if there are eight tongues.
   Passing one on records just that arrival. Going from teacher to teacher leads back to where it began.
 - A village has taken up each change that it's recorded as having exactly once, and no other. Each
   beginning is a change of its own, even if it reads just like another.
+- The beginnings of one sound change are numbered from 1, in order, so no two changes in a game are the
+  same sound change with the same number. No turn or move alters a change or its number. Writing those
+  out as a name is only tested.
 
 **A whole turn, as the game runs it**
 - It takes five years, and leaves the ferries, markets and schools as the player set them.
@@ -79,15 +94,18 @@ makes the right move and no other. They say what a turn may do, and not that any
 
 - All that's on the screen, and what each key does. Tests compare the prices that are shown with the
   coins that are taken, and the words and histories that are shown with the game's. Another replays
-  every history of three whole games from its text, with a separate reading of the rules.
-- Which letters are vowels, and the amounts of the prices and the income.
-- Reading the player's words, inventing the rest, respelling them, and handing them from the first
-  screen to the game.
+  every history of six whole games from its text, with a separate reading of the rules. Three of them
+  have long vowels.
+- That different changes have different names on the screen, and that the names fit.
+- Which letters are vowels, that each can drift, and the amounts of the prices and the income.
+- Reading the player's words, inventing the rest, respelling them, asking before they're dropped, and
+  handing them from the first screen to the game.
 - That changes arise and spread and words are borrowed at all, which ones and how fast, and what
   markets, schools and understanding do to that.
 - How understanding and tongues are measured, the verdict, and that with invented words each aim can
   be won, but seldom by doing nothing.
-- That a seed repeats a game.
+- That a seed repeats a game, and that four games with no long vowel go as they did before there were
+  any.
 
 Indexes and arithmetic that the compiler can't prove safe are checked at run time, and the proofs are
 about the calls that pass those checks.
