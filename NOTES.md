@@ -1,8 +1,7 @@
 # Notes
 
 ## Open questions
-- Should Ctrl-C be ignored while the first screen asks about quitting? No other key is to do anything
-  then, but Ctrl-C and Ctrl-Z still interrupt and suspend the program, as they do on every screen.
+None.
 
 ## Rules that must always hold
 1. Every village begins with the same hundred words, and those that I supply are among them.
@@ -22,13 +21,38 @@
    history names the very change that made it.
 10. Long vowels make no difference to a game whose words have none: the same seed and moves give the
     game that they gave before there were any.
+11. An earlier year shows exactly what the game had when that year arrived, before my moves in it, and
+    looking back alters nothing.
+12. A game depends only on its seed, words, aim and the moves that I kept. Saving, loading, or going
+    back and making the same moves gives the very game that I'd have had by playing straight through.
+13. These rules hold in every year that I can see, and in a loaded game, whatever the file held.
+14. A failed or interrupted save leaves an earlier file whole.
+15. Ctrl-C and Ctrl-Z work on every screen.
 
 ## Other rules that a player would notice
 - The map is the same in every game. Ferries can run on ten crossings, and five are open at the start.
   The villages of one island are always in contact.
 - A turn is five years. Time passes only while the map is showing, with no dialog over it.
-- The verdict on the player's aim comes in the year 1000, and the player may play on.
-- A game isn't saved, for now, so it asks before quitting.
+- The verdict on the player's aim comes in the year 1000, and the player may play on. It comes afresh
+  after playing on from an earlier year than that, but not on looking through the past or on loading.
+- The keys that go back and forward work on the map, the dictionary and a history. They stop at year 0
+  and at the present, stop the clock, and keep the chosen village, word and view. In a year before the
+  chosen change began, the newest change stands in for it.
+- In an earlier year, `n` and Space pass through what happened. However the present is reached, the
+  clock stops there. Keys that open or close something only say that this is the past.
+- Playing on from an earlier year asks first, and leaves the game paused. The later years and the moves
+  from that year on leave no trace, also in the numbers of changes.
+- Saving offers the file last saved or loaded, or else `islands-7.game` for seed 7, and asks before
+  replacing any file but that last one. It saves the whole game, even from an earlier year. If it fails,
+  or replacing is declined, the game says so and goes on, even if it was to quit.
+- A loaded game opens paused in its present. A file that's missing, cut short, damaged or not a game
+  stops the program with exit code 2, and so does `--load` with `--seed` or `--words`.
+- `q` quits at once if the game has just the years and moves that were last saved or loaded. Otherwise
+  it asks, and offers to save and quit.
+- Down to 60 by 20, the header keeps the year, coins, income, progress and aim whole, and the map's key
+  line keeps help and quit. Other things make way, so at 80 columns only the help names `h` and `d`.
+- The first screen shortens a meaning as far as it takes to show the word whole. A word that's too long
+  even then is cut short, after eight columns of its meaning.
 - The first screen asks before quitting if any word differs from what it began with. Then `y` quits,
   Esc or `n` goes back, and no other key does anything.
 - A loan brings the lender's history, and the history of the word that it replaces is dropped.
