@@ -56,7 +56,7 @@ fn check_turn(before: World, after: World) {
 
 fn check_word(before: Word, after: Word, site: Site, taken_up: [Change], world: World) {
   expect after.ancestor == before.ancestor
-  fresh = after.history.filter(step => step.year == world.year)
+  fresh = after.history().filter(step => step.year == world.year)
   if fresh.is_empty() {
     expect after == before and not taken_up.any(change => change.matches(before.spelling))
   }
@@ -74,8 +74,8 @@ fn check_word(before: Word, after: Word, site: Site, taken_up: [Change], world: 
   }
 
   // The word's history is one unbroken journey that ends here.
-  var place = after.history.first()?.site
-  for at, step in after.history {
+  var place = after.history().first()?.site
+  for at, step in after.history() {
     if at > 0 {
       expect place == if step.cause is :borrowed(lender) { lender } else { step.site }
     }
@@ -116,7 +116,7 @@ test "every turn of a busy thousand years keeps the rules" {
   }
 
   expect world.waves.any(wave => Site.all.all(site => wave.has_reached(site)))
-  expect world.words(:jetty).any(word => word.history.any(step => step.site == :alder))
+  expect world.words(:jetty).any(word => word.history().any(step => step.site == :alder))
 }
 
 test "with no ferries, nothing ever leaves its island" {
@@ -125,7 +125,8 @@ test "with no ferries, nothing ever leaves its island" {
   pass_turns(edit world, 200, edit rng)
   for site in Site.all {
     expect world.waves.all(wave => wave.origin.island == site.island or not wave.has_reached(site))
-    expect world.words(site).all(word => word.history.all(step => step.site.island == site.island))
+    expect world.words(site)
+      .all(word => word.history().all(step => step.site.island == site.island))
   }
 
   expect world.waves.any(wave => wave.origin == :alder and wave.has_reached(:brine))
@@ -140,7 +141,7 @@ test "a village that has a change doesn't take it up again, however long it's ca
   pass_turns(edit world, 30, edit rng)
   for site in [Site.alder, :brine] {
     times = world.words(site).map(word => {
-      word.history.count(
+      word.history().count(
         step => step.site == site and step.cause is :changed(habit) and habit.change == doubling
       )
     })
@@ -169,7 +170,7 @@ fn copying(works: [Work], understood: World) -> (Int, Int) {
     pass_turn(edit world, survey, edit rng)
     if world.waves[0].has_reached(:brine) { habits += 1 }
     loans += world.words(:brine)
-      .count(word => word.history.any(step => step.cause == :borrowed(:alder)))
+      .count(word => word.history().any(step => step.cause == :borrowed(:alder)))
   }
 
   (habits, loans)

@@ -9,7 +9,7 @@ import ./words { Step, Word }
 fn lines(word: Word) -> List<List<Run>> {
   var occasions: List<Text> = ["Settlers"]
   var causes: List<Run> = [Run { text: "the ancestor", style: Style { dim: true } }]
-  for step in word.history {
+  for step in word.history() {
     occasions.push("{step.year} {step.site.title.pad_end(5)}")
     causes.push(match step.cause {
       :changed(habit) => Run { text: "{habit}" }
@@ -45,7 +45,7 @@ fn title(app: App) -> Text {
 // Shows the ancestor, and as many of the latest steps as fit.
 pub fn panel(app: App) {
   word = app.game.world.word(app.site, app.meaning)
-  rows = lines(word)
+  (rows, history) = (lines(word), word.history())
   ui.panel(title(app), width: :fill, height: :fill, () => ui.with_size((width, height) => {
     ui.styled_text(rows[0], wraps: false)
     hidden = if rows.size > height { min(rows.size - height + 1, rows.size - 1) } else { 0 }
@@ -53,8 +53,8 @@ pub fn panel(app: App) {
       ui.label("        … {hidden} more steps: press h", style: Style { dim: true })
     }
 
-    for at in hidden..word.history.size {
-      ui.styled_text(fitted(rows[1 + at], word.history[at], width), wraps: false)
+    for at in hidden..history.size {
+      ui.styled_text(fitted(rows[1 + at], history[at], width), wraps: false)
     }
   }))
 }

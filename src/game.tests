@@ -100,7 +100,7 @@ fn fingerprint(seed: Int, word_file: Str) -> u32 {
     for wave in game.world.waves { record.add(" {wave.arrival(site)?.year else -1}") }
     for word in game.world.words(site) {
       record.add(" {word.stages().map(stage => written(stage)).join(" ")}")
-      for step in word.history { record.add(" {step.year} {step.site.title}") }
+      for step in word.history() { record.add(" {step.year} {step.site.title}") }
     }
   }
 

@@ -52,7 +52,7 @@ const candidate_count = 5
 // Draws a few changes, and returns the one that leaves the words easiest to say, or none if each
 // would make two words the same. Without that choice, the centuries wear every word down to a
 // grunt.
-pub fn choose(speech: [Word], edit rng: Rng) -> Change? {
+pub fn choose(speech: [Frozen<Word>], edit rng: Rng) -> Change? {
   weights = changes.map(change => {
     F64(min(speech.count(word => change.matches(word.spelling)), enough_matches))
   })

@@ -56,7 +56,7 @@ spec fn altered_words_say_why(before: World, after: World) -> Bool {
   every site: Site, meaning: Meaning {
     word = after.word(site, meaning)
     word == before.word(site, meaning)
-      or (word.history.last() is some(step)
+      or (word.steps().last() is some(step)
         and step.site == site
         and step.year == after.year
         and if step.cause is :borrowed(lender) { before.are_in_contact(lender, site) })

@@ -171,24 +171,26 @@ test "the newest change is in the news" {
 
 test "a long history is cut short in its panel, and whole on its page, where time stands still" {
   var player = Player()
-  while player.app.game.world.word(:alder, 0).history.size < 30 { player.app.game.pass_turn() }
+  while player.app.game.world.word(:alder, 0).history().size < 30 { player.app.game.pass_turn() }
   word = copy player.app.game.world.word(:alder, 0)
   screen = player.press(" ")
   expect screen.contains("“water” is {written(word.spelling)} in Alder")
-  expect screen.contains("Settlers tapu") and screen.contains("{word.history.size - 4} more steps")
+  expect screen.contains("Settlers tapu")
+    and screen.contains("{word.history().size - 4} more steps")
 
   year = player.app.game.world.year
-  expect player.press("h").contains(" {word.history[0].year} {word.history[0].site.title}")
-  expect player.press(page_end).contains("{word.history[29].year} {word.history[29].site.title}")
+  expect player.press("h").contains(" {word.history()[0].year} {word.history()[0].site.title}")
+  expect player.press(page_end)
+    .contains("{word.history()[29].year} {word.history()[29].site.title}")
   player.wait(3)
   expect player.app.game.world.year == year and player.press("h").contains("▸Alder◂")
 }
 
 // The lines that a word's history should have, with single spaces.
 fn history_lines(word: Word) -> List<Text> {
-  var spelling = copy word.ancestor
+  var spelling = copy word.ancestor.value
   var lines: List<Text> = ["Settlers {written(spelling)} the ancestor"]
-  for step in word.history {
+  for step in word.history() {
     if step.cause is :changed(habit) { spelling = habit.change.apply(spelling) }
     cause = match step.cause {
       :changed(habit) => "{habit}"
@@ -281,7 +283,7 @@ test "a history names the change that the word underwent, also where the word wa
 test "the history under the map shortens a change's wording, and keeps its number" {
   var player = idle_until(1000), shortened = 0
   for meaning in 0..100 {
-    history = copy player.app.game.world.word(:alder, meaning).history
+    history = copy player.app.game.world.word(:alder, meaning).history()
     rows = history_in(player.press())
     for back in 1..=min(history.size, 4) {
       (step, row) = (history[history.size - back], rows[rows.size - back])

@@ -14,7 +14,7 @@ test "a history lists the changes that matched, and a loan keeps the lender's" {
   loan.undergo(voicing, :brine, 30)
   loan.undergo(clipping, :brine, 40)
 
-  expect loan.history == [
+  expect loan.history() == [
     Step { year: 10, site: :alder, cause: :changed(voicing) },
     Step { year: 20, site: :brine, cause: :borrowed(:alder) },
     Step { year: 40, site: :brine, cause: :changed(clipping) },
@@ -28,4 +28,16 @@ test "the same changes in another order give another word" {
   word.undergo(clipping, :alder, 10)
   word.undergo(voicing, :alder, 20)
   expect written(word.spelling) == "tap"
+}
+
+test "a copy of a word keeps its history when the word changes or is lent" {
+  var word = Word.new("tapu".char_list())
+  word.undergo(voicing, :alder, 10)
+  earlier = copy word
+  word.undergo(clipping, :alder, 20)
+  loan = earlier.lent(:alder, :brine, 30)
+
+  expect earlier.history().map(step => step.year) == [10] and written(earlier.spelling) == "tabu"
+  expect word.history().map(step => step.year) == [10, 20]
+  expect loan.history().map(step => step.year) == [10, 30]
 }

@@ -41,13 +41,13 @@ pub spec fn Wave.continues(self, earlier: Wave) -> Bool {
 }
 
 // Changes that read alike are numbered from 1, in the order in which they began.
-spec fn are_numbered_in_order(waves: [Wave]) -> Bool {
+spec fn are_numbered_in_order(waves: [Frozen<Wave>]) -> Bool {
   every index, wave in waves {
     wave.habit.number == waves[..=index].count(other => other.habit.change == wave.habit.change)
   }
 }
 
-proof fn numbers_are_within_count(waves: [Wave], change: Change) {
+proof fn numbers_are_within_count(waves: [Frozen<Wave>], change: Change) {
   require are_numbered_in_order(waves)
   claim every wave in waves {
     if wave.habit.change == change {
@@ -56,19 +56,20 @@ proof fn numbers_are_within_count(waves: [Wave], change: Change) {
   }
 }
 
-type Speech = List<Word> where it.size == word_count
+type Speech = List<Frozen<Word>> where it.size == word_count
 
+// A copy shares the words and changes that it hasn't altered, since one is kept for every year.
 pub type World {
   pub readonly year: Int = 0,
-  pub readonly vocabulary: Vocabulary,
+  pub readonly vocabulary: Frozen<Vocabulary>,
   pub readonly works: Set<Work> = Set(),
-  pub readonly waves: List<Wave> = [],
+  pub readonly waves: List<Frozen<Wave>> = [],
   pub readonly events: ProofOnly<List<Event>> = proof_only([]),
   speech: List<Speech>,
 } where speech.size == site_count
   // Every word descends from the settlers' word for its meaning, and theirs never change.
   claim every site: Site, meaning: Meaning {
-    @speech[Int(site)][meaning].ancestor == @vocabulary[meaning].spelling
+    @speech[Int(site)][meaning].ancestor.value == @vocabulary[meaning].spelling
   }
   claim every method { @vocabulary == old @vocabulary }
   claim every wave in @waves { wave.leads_back_to_origin() }
@@ -79,7 +80,7 @@ pub type World {
   }
   // A word's history lists all that has happened to it, and nothing else.
   claim every site: Site, meaning: Meaning {
-    @speech[Int(site)][meaning].history
+    @speech[Int(site)][meaning].steps()
       == history_after(@events, @vocabulary[meaning].spelling, site, meaning)
   }
   // A village has taken up each change that it's recorded as having exactly once, and no other.
@@ -102,17 +103,17 @@ pub type World {
   }
 
 pub fn World.new(vocabulary: Vocabulary) -> World {
-  claim result.vocabulary == vocabulary and result.waves.is_empty()
+  claim result.vocabulary.value == vocabulary and result.waves.is_empty()
   claim every site: Site, meaning: Meaning {
     result.word(site, meaning).spelling == vocabulary[meaning].spelling
-      and result.word(site, meaning).history.is_empty()
+      and result.word(site, meaning).steps().is_empty()
   }
 
-  settlers: Speech = vocabulary.map(entry => Word.new(entry.spelling))
-  World { vocabulary, speech: List.filled(site_count, settlers) }
+  settlers: Speech = vocabulary.map(entry => Frozen.of(Word.new(entry.spelling)))
+  World { vocabulary: Frozen.of(vocabulary), speech: List.filled(site_count, settlers) }
 }
 
-pub fn World.words(self, site: Site) -> [Word] { @speech[Int(site)] }
+pub fn World.words(self, site: Site) -> [Frozen<Word>] { @speech[Int(site)] }
 pub fn World.word(self, site: Site, meaning: Meaning) -> read Word { @speech[Int(site)][meaning] }
 
 pub spec fn World.is_same_but_for_works(self, other: World) -> Bool {
@@ -171,7 +172,7 @@ pub fn World.start_change(edit self, site: Site, change: Change) {
   var wave = Wave { habit, origin: site, year: @year, arrivals: [none; site_count] }
   wave.arrivals[Int(site)] = Arrival { year: @year, teacher: none }
   @events = proof_only(@events + [Event { year: @year, site, deed: :took_up(@waves.size, habit) }])
-  @waves.push(wave)
+  @waves.push(Frozen.of(wave))
   take_up(edit @speech[Int(site)], habit, site, @year)
 }
 
@@ -195,7 +196,8 @@ pub fn World.pass_on(edit self, wave: Size, teacher: Site, learner: Site) {
     }
   }
 
-  @waves[wave].arrivals[Int(learner)] = Arrival { year: @year, teacher }
+  arrival = Arrival { year: @year, teacher }
+  @waves[wave].edit_value(record => { record.arrivals[Int(learner)] = arrival })
   habit = @waves[wave].habit
   @events =
     proof_only(@events + [Event { year: @year, site: learner, deed: :took_up(wave, habit) }])
@@ -207,7 +209,11 @@ fn take_up(edit speech: Speech, habit: Habit, site: Site, year: Int) {
     speech[meaning].has_undergone((old speech)[meaning], habit, site, year)
   }
 
-  for edit word in speech { word.undergo(habit, site, year) }
+  for edit word in speech {
+    if habit.change.matches(word.spelling) {
+      word.edit_value(own => own.undergo(habit, site, year))
+    }
+  }
 }
 
 pub fn World.lend(edit self, meaning: Meaning, lender: Site, borrower: Site) {
@@ -219,7 +225,7 @@ pub fn World.lend(edit self, meaning: Meaning, lender: Site, borrower: Site) {
     site == borrower and other == meaning or @word(site, other) == (old self).word(site, other)
   }
 
-  @speech[Int(borrower)][meaning] = @word(lender, meaning).lent(lender, borrower, @year)
+  @speech[Int(borrower)][meaning] = Frozen.of(@word(lender, meaning).lent(lender, borrower, @year))
   spec loan = Event { year: @year, site: borrower, deed: :borrowed(meaning, lender) }
   @events = proof_only(@events + [loan])
 }

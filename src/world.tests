@@ -83,7 +83,7 @@ test "a history says which of two changes that read alike made each step, also a
   world.begin_turn()
   world.pass_on(0, :alder, :brine)
   world.lend(0, :brine, :alder)
-  expect world.word(:alder, 0).history.map(step => step.cause) == [
+  expect world.word(:alder, 0).history().map(step => step.cause) == [
     :changed(Habit { change: clipping, number: 2 }),
     :changed(Habit { change: clipping, number: 1 }),
     :borrowed(:brine),
@@ -111,11 +111,11 @@ test "a word keeps the settlers' ancestor, and lists each change and loan with i
   world.begin_turn()
   world.lend(0, :alder, :brine)
   expect written(world.word(:brine, 0).ancestor) == "tapu"
-  expect world.word(:brine, 0).history == [
+  expect world.word(:brine, 0).history() == [
     Step { year: 0, site: :alder, cause: :changed(Habit { change: voicing, number: 1 }) },
     Step { year: 5, site: :brine, cause: :borrowed(:alder) },
   ]
-  expect world.word(:alder, 0).history.size == 1 and world.word(:alder, 2).history.is_empty()
+  expect world.word(:alder, 0).history().size == 1 and world.word(:alder, 2).history().is_empty()
 }
 
 test "villages are in contact on one island, or while a ferry runs between them" {
