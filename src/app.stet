@@ -1,6 +1,7 @@
 // A game in progress: what the player is looking at, and what they can do.
 import ./chart { Site, site_count }
 import ./game { Game, judgment_year }
+import ./timeline { Timeline }
 import ./turn { is_turn }
 import ./vocabulary { Meaning, word_count }
 import ./world { Work }
@@ -20,7 +21,7 @@ pub type Dialog = verdict | quitting
 pub type Lens = word | tongues | changes
 
 pub data App {
-  game: Game,
+  timeline: Timeline,
   page: Page = :map,
   dialog: Dialog? = none,
   lens: Lens = :word,
@@ -34,6 +35,9 @@ pub data App {
   notice: Text = "",
 }
 
+// The game in the year that's shown.
+pub fn App.game(self) -> read Game { @timeline.present }
+
 pub fn App.move_site(edit self, step: Int) {
   @site = Site.all[(Int(@site) + step).floor_mod(site_count)]
 }
@@ -41,7 +45,7 @@ pub fn App.move_site(edit self, step: Int) {
 // The lens of changes begins at the newest.
 pub fn App.next_lens(edit self) {
   @lens = Lens.all[(Int(@lens) + 1) % Lens.all.size]
-  @wave = max(@game.world.waves.size - 1, 0)
+  @wave = max(@game().world.waves.size - 1, 0)
 }
 
 // Moves down or up the lens's list, of words, tongues or changes.
@@ -49,10 +53,10 @@ pub fn App.move_choice(edit self, step: Int) {
   match @lens {
     :word => @meaning = (@meaning + step).floor_mod(word_count)
     :tongues => {
-      tongues = @game.survey.tongues()
-      @site = tongues[(@game.survey.tongue_of(@site) + step).floor_mod(tongues.size)][0]
+      tongues = @game().survey.tongues()
+      @site = tongues[(@game().survey.tongue_of(@site) + step).floor_mod(tongues.size)][0]
     }
-    :changes => if 0 <= @wave - step < @game.world.waves.size { @wave -= step }
+    :changes => if 0 <= @wave - step < @game().world.waves.size { @wave -= step }
   }
 }
 
@@ -61,10 +65,10 @@ pub fn App.change_pace(edit self, step: Int) {
 }
 
 pub fn App.pass_turn(edit self) {
-  claim is_turn(old @game.world, @game.world)
+  claim is_turn(old @timeline.present.world, @timeline.present.world)
 
-  @game.pass_turn()
-  if @game.world.year == judgment_year { (@dialog, @is_running) = (:verdict, false) }
+  @timeline.pass_turn()
+  if @game().world.year == judgment_year { (@dialog, @is_running) = (:verdict, false) }
 }
 
 pub fn App.toggle(edit self, work: Work) {
@@ -74,9 +78,9 @@ pub fn App.toggle(edit self, work: Work) {
     :school(site) => "school in {site.title}"
   }
 
-  @notice = match @game.toggle(work) {
+  @notice = match @timeline.toggle(work) {
     :opened => "The {name} is open."
     :closed => "The {name} has closed."
-    :too_dear => "A {name} costs {@game.price(work)} coins, and you have {@game.coins}."
+    :too_dear => "A {name} costs {@game().price(work)} coins, and you have {@game().coins}."
   }
 }

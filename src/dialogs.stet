@@ -14,16 +14,16 @@ table ending(aim: Aim, has_won: Bool) -> Str {
 
 // This appears by itself, so it ignores the keys that the player may have been pressing.
 pub fn verdict(edit app: App) {
-  has_won = app.game.has_won else panic("the verdict is shown once it's given")
-  survey = app.game.survey
+  has_won = app.game().has_won else panic("the verdict is shown once it's given")
+  survey = app.game().survey
   ui.dialog("verdict", "A thousand years have passed", width: :fixed(60), gap: 1, () => {
-    ui.text(ending(app.game.aim, has_won), style: Style {
+    ui.text(ending(app.game().aim, has_won), style: Style {
       color: if has_won { :green } else { :red },
       bold: true,
     })
 
     ui.text(
-      "After {app.game.world.waves.size} sound changes, the islands have {survey.tongues().size.with_noun("tongue", "tongues")}, and the villages understand {survey.average()}% of each other's speech."
+      "After {app.game().world.waves.size} sound changes, the islands have {survey.tongues().size.with_noun("tongue", "tongues")}, and the villages understand {survey.average()}% of each other's speech."
     )
     key_line([("enter", "look around, or play on")])
     if ui.is_pressed(:enter) or ui.is_pressed(:escape) { app.dialog = none }

@@ -28,12 +28,12 @@ pub fn page(edit app: App) {
 
 // A word that's still as the settlers said it is dim.
 fn cell(app: App, meaning: Meaning, column: Size, sites: [Site]) {
-  entry = app.game.world.vocabulary[meaning]
+  entry = app.game().world.vocabulary[meaning]
   match column {
     0 => ui.label(entry.meaning, style: Style { color: :cyan })
     1 => ui.label(written(entry.spelling))
     else => {
-      spelling = app.game.world.word(sites[column - leading_columns], meaning).spelling
+      spelling = app.game().world.word(sites[column - leading_columns], meaning).spelling
       ui.label(written(spelling), style: Style { dim: spelling == entry.spelling })
     }
   }

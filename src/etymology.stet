@@ -37,14 +37,14 @@ fn widest(texts: [Text]) -> Size {
 }
 
 fn title(app: App) -> Text {
-  world = app.game.world
+  world = app.game().world
   spelling = written(world.word(app.site, app.meaning).spelling)
   "“{world.vocabulary[app.meaning].meaning}” is {spelling} in {app.site.title}"
 }
 
 // Shows the ancestor, and as many of the latest steps as fit.
 pub fn panel(app: App) {
-  word = app.game.world.word(app.site, app.meaning)
+  word = app.game().world.word(app.site, app.meaning)
   (rows, history) = (lines(word), word.history())
   ui.panel(title(app), width: :fill, height: :fill, () => ui.with_size((width, height) => {
     ui.styled_text(rows[0], wraps: false)
@@ -70,7 +70,7 @@ fn fitted(take line: List<Run>, step: Step, width: Int) -> List<Run> {
 
 // Shows every step.
 pub fn page(app: App) {
-  rows = lines(app.game.world.word(app.site, app.meaning))
+  rows = lines(app.game().world.word(app.site, app.meaning))
   ui.panel(title(app), height: :fill, padding: (1, 0), () => {
     ui.scroll_list("history in {app.site.name}", rows.size, index => ui.styled_text(rows[index]))
   })

@@ -1,6 +1,9 @@
 // Helpers that several modules' tests share.
 import random
-import ./game { Game }
+import ./chart { Site }
+import ./game { Aim, Game }
+import ./sounds { written }
+import ./timeline { Beginning, Timeline }
 import ./vocabulary { Entry }
 import ./world { World }
 
@@ -19,4 +22,29 @@ pub fn seeded(seed: Int, word_file: Str = "") -> Game {
   var rng = random.new(seed)
   settlers = vocabulary.complete(entries_in(word_file), edit rng)
   Game.new(settlers, :trade, rng)
+}
+
+// The same game, with a timeline to keep its years.
+pub fn begun(seed: Int, word_file: Str = "", aim: Aim = :trade) -> Timeline {
+  var rng = random.new(seed)
+  words = vocabulary.complete(entries_in(word_file), edit rng)
+  Timeline.new(Beginning { seed, words, aim, rng })
+}
+
+// What a game has, as text, which can't share anything with a game that goes on.
+pub fn described(game: Game) -> Text {
+  var text = "{game.world.year} {game.coins} {game.world.works.keys()} {game.survey.average()}"
+  text.add(" {game.aim} {game.has_won == true} {game.has_won == false}")
+  for entry in game.world.vocabulary { text.add(" {entry.meaning}") }
+  for wave in game.world.waves {
+    text.add(" {wave.habit} {Site.all.map(site => wave.arrival(site)?.year else -1)}")
+  }
+
+  for site in Site.all {
+    for word in game.world.words(site) {
+      text.add(" {written(word.spelling)} {word.history().map(step => step.year)}")
+    }
+  }
+
+  text
 }

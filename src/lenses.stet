@@ -35,7 +35,7 @@ pub fn panel(app: App) {
 
 // Villages that say the word alike share a color.
 fn word_captions(app: App) -> List<Caption> {
-  spellings = Site.all.map(site => written(app.game.world.word(site, app.meaning).spelling))
+  spellings = Site.all.map(site => written(app.game().world.word(site, app.meaning).spelling))
   spellings.map(text => {
     first = spellings.find(text) else panic("it came from that list")
     Caption { text, color: :numbered(group_colors[first]) }
@@ -45,7 +45,7 @@ fn word_captions(app: App) -> List<Caption> {
 fn tongue_letter(tongue: Size) -> Char { Char(u8('A' + tongue)) }
 
 fn tongue_captions(app: App) -> List<Caption> {
-  survey = app.game.survey
+  survey = app.game().survey
   Site.all.map(site => {
     tongue = survey.tongue_of(site)
     Caption {
@@ -56,12 +56,12 @@ fn tongue_captions(app: App) -> List<Caption> {
 }
 
 fn tongues_panel(app: App) {
-  tongues = app.game.survey.tongues()
+  tongues = app.game().survey.tongues()
   title = "Tongues, and how well {app.site.title} follows them"
-  list_panel(title, tongues.size, app.game.survey.tongue_of(app.site), index => {
+  list_panel(title, tongues.size, app.game().survey.tongue_of(app.site), index => {
     speakers = tongues[index]
     others = if speakers.size > 1 { "+{speakers.size - 1}" } else { "" }
-    sample = app.game.world.words(speakers[0])[..sample_size].map(word => written(word.spelling))
+    sample = app.game().world.words(speakers[0])[..sample_size].map(word => written(word.spelling))
     [
       Run {
         text: " {tongue_letter(index)} ",
@@ -74,12 +74,12 @@ fn tongues_panel(app: App) {
 }
 
 fn will_be_catching(app: App, wave: Wave, site: Site) -> Bool {
-  drift.is_catching(wave, site, app.game.world.year + years_per_turn)
+  drift.is_catching(wave, site, app.game().world.year + years_per_turn)
 }
 
 fn change_caption(app: App, site: Site) -> Caption {
   unreached = Caption { text: "not here", color: unreached_color }
-  wave = app.game.world.waves.get(app.wave) else return unreached
+  wave = app.game().world.waves.get(app.wave) else return unreached
   arrival = wave.arrival(site) else return unreached
   Caption {
     text: "{arrival.teacher?.title else "began"} {arrival.year}",
@@ -89,7 +89,7 @@ fn change_caption(app: App, site: Site) -> Caption {
 
 // The newest change is at the top.
 fn changes_panel(app: App) {
-  waves = app.game.world.waves
+  waves = app.game().world.waves
   title = "Sound changes, and who caught them"
   if waves.is_empty() {
     return ui.panel(title, width: :fill, height: :fill, () => ui.label("No sound has changed yet."))

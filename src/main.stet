@@ -26,8 +26,8 @@ type Stage = preparing(Setup) | playing(App)
 
 fn show(edit stage: Stage) {
   match edit stage {
-    :preparing(choices) => if setup.show(edit choices) is some(game) {
-      stage = :playing(App { game })
+    :preparing(choices) => if setup.show(edit choices) is some(timeline) {
+      stage = :playing(App { timeline })
     }
     :playing(app) => view.show(edit app)
   }

@@ -12,7 +12,7 @@ pub fn village(app: App) {
   ui.panel(app.site.title, width: :fixed(33), height: :fill, () => {
     for index, lane in app.site.lanes() {
       other = lane.across_from(app.site)
-      understood = "{app.game.survey.between(app.site, other)}%"
+      understood = "{app.game().survey.between(app.site, other)}%"
       work_row(app, "{index + 1}", "Ferry to {other.title}", :ferry(lane), understood)
     }
 
@@ -22,13 +22,13 @@ pub fn village(app: App) {
 }
 
 fn work_row(app: App, key: Str, title: Str, work: Work, note: Str = "") {
-  price = app.game.price(work)
-  state = if app.game.world.has(work) {
+  price = app.game().price(work)
+  state = if app.game().world.has(work) {
     Run { text: "open".pad_start(9), style: Style { color: :green } }
   } else {
     Run {
       text: "{price} coins".pad_start(9),
-      style: Style { color: :yellow, dim: price > app.game.coins },
+      style: Style { color: :yellow, dim: price > app.game().coins },
     }
   }
 
@@ -46,7 +46,7 @@ fn work_row(app: App, key: Str, title: Str, work: Work, note: Str = "") {
 // The answer to the player's last move, or else the newest sound change.
 pub fn news(app: App) {
   if not app.notice.is_empty() { return ui.label(app.notice, style: Style { color: :yellow }) }
-  wave = app.game.world.waves.last()
+  wave = app.game().world.waves.last()
     else return ui.label("The settlers have landed. Space starts and stops the years.")
 
   ui.label("In {wave.year}, {wave.origin.title} began a new habit: {wave.habit}.")

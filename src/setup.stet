@@ -3,14 +3,16 @@ import random { Rng }
 import extra/term_ui as ui
 import extra/tui { Style }
 import ./dialogs
-import ./game { Aim, Game, judgment_year, tongues_needed, understanding_needed }
+import ./game { Aim, judgment_year, tongues_needed, understanding_needed }
 import ./panels { key_line }
 import ./sounds { written }
+import ./timeline { Beginning, Timeline }
 import ./vocabulary { Entry, Meaning, Vocabulary, parse_spelling, word_count }
 
 const cell_width = 19
 
 pub type Setup {
+  seed: Int,
   words: Vocabulary,
   // The words as they were before any was respelled.
   first_words: Vocabulary,
@@ -28,7 +30,7 @@ pub fn Setup.new(supplied: [Entry], seed: Int) -> Setup {
 
   var rng = random.new(seed)
   words = vocabulary.complete(supplied, edit rng)
-  Setup { words, first_words: words, rng }
+  Setup { seed, words, first_words: words, rng }
 }
 
 fn Setup.respell(edit self, typed: Str) {
@@ -42,7 +44,7 @@ fn Setup.respell(edit self, typed: Str) {
 }
 
 // Returns the game once the player sets sail.
-pub fn show(edit setup: Setup) -> Game? {
+pub fn show(edit setup: Setup) -> Timeline? {
   ui.column(height: :fill, padding: (1, 0), () => {
     ui.label("Islands of Drifting Words", style: Style { color: :cyan, bold: true })
     ui.text(
@@ -80,7 +82,8 @@ pub fn show(edit setup: Setup) -> Game? {
     if setup.words == setup.first_words { ui.quit() } else { setup.is_quitting = true }
   }
 
-  if ui.is_pressed(:enter) { Game.new(setup.words, setup.aim, setup.rng) } else { none }
+  if not ui.is_pressed(:enter) { return none }
+  Timeline.new(Beginning { seed: setup.seed, words: setup.words, aim: setup.aim, rng: setup.rng })
 }
 
 fn aim_row(setup: Setup, aim: Aim, key: Str, wording: Str) {

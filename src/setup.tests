@@ -1,4 +1,5 @@
 import ./chart
+import ./game { Game }
 
 type Sitting { setup: Setup, session: ui.Session, game: Game? = none }
 
@@ -10,7 +11,7 @@ fn Sitting.new(seed: Int = 1) -> Sitting {
 fn Sitting.press(edit self, keys: Str) -> Text {
   @session.send_keys(keys)
   frame = @session.render((edit provider) => with ui.View = edit provider {
-    if show(edit @setup) is some(started) { @game = started }
+    if show(edit @setup) is some(started) { @game = started.present }
   })
 
   frame.text()

@@ -69,7 +69,7 @@ fn map_page(edit app: App, columns: Int, rows: Int) {
     return ui.text("The map needs a terminal of at least {least_columns} by {least_rows}.")
   }
 
-  ui.canvas((edit frame) => map.draw(edit frame, app.game.world, app.site, lenses.captions(app)))
+  ui.canvas((edit frame) => map.draw(edit frame, app.game().world, app.site, lenses.captions(app)))
   panels.news(app)
   ui.row(height: :fixed(max(rows / 3, 8)), () => {
     panels.village(app)
@@ -102,7 +102,7 @@ fn map_page(edit app: App, columns: Int, rows: Int) {
 }
 
 fn header(app: App) {
-  game = app.game
+  game = app.game()
   clock = if app.is_running { "▸".repeat(Int(app.pace) + 1) } else { "paused" }
   understanding = "{game.survey.average()}% understood"
   tongues = game.survey.tongues().size.with_noun("tongue", "tongues")

@@ -1,9 +1,10 @@
 // A Session runs the view with no terminal.
 import random
 import ./chart { Site }
-import ./game { Aim, Game }
-import ./helpers { seeded, settled }
+import ./game { Aim }
+import ./helpers { begun, settled }
 import ./sounds { written }
+import ./timeline { Beginning, Timeline }
 import ./vocabulary { is_letter }
 import ./words { Word }
 import ./world { Work }
@@ -18,8 +19,9 @@ const page_end = "\x1b[F"
 type Player { app: App, session: ui.Session }
 
 fn Player.new(aim: Aim = :trade, size: (Int, Int) = (80, 24)) -> Player {
-  game = Game.new(settled("water = tapu\nfish = ika").vocabulary, aim, random.new(1))
-  Player { app: App { game }, session: ui.Session.new(size) }
+  words = settled("water = tapu\nfish = ika").vocabulary.value
+  timeline = Timeline.new(Beginning { seed: 1, words, aim, rng: random.new(1) })
+  Player { app: App { timeline }, session: ui.Session.new(size) }
 }
 
 // Types the keys, and returns the text on the screen.
@@ -46,7 +48,7 @@ test "the map shows the chosen word in every village" {
   screen = map_in(player.press("n".repeat(150)))
   for site in Site.all {
     expect screen.contains(site.title)
-    expect screen.contains(" {written(player.app.game.world.word(site, 1).spelling)}")
+    expect screen.contains(" {written(player.app.game().world.word(site, 1).spelling)}")
   }
 }
 
@@ -60,10 +62,10 @@ fn caption_under(screen: Str, site: Site) -> Text {
 
 test "each village's word is under its own name" {
   var player = Player(), most_spellings = 0
-  for _ in 0..150 { player.app.game.pass_turn() }
+  for _ in 0..150 { player.app.timeline.pass_turn() }
   for meaning in 1..=10 {
     screen = player.press(down)
-    said = Site.all.map(site => written(player.app.game.world.word(site, meaning).spelling))
+    said = Site.all.map(site => written(player.app.game().world.word(site, meaning).spelling))
     expect Site.all.map(site => caption_under(screen, site)) == said
     most_spellings = max(most_spellings, Set.of(said).size)
   }
@@ -100,10 +102,10 @@ test "each ferry is opened and closed by the number beside it, at the price besi
   for index, lane in site.lanes() {
     var player = Player()
     _ = player.press(right.repeat(Int(site)))
-    if player.app.game.world.has(:ferry(lane)) { _ = player.press("{index + 1}") }
+    if player.app.game().world.has(:ferry(lane)) { _ = player.press("{index + 1}") }
     row = "{index + 1} Ferry to {lane.across_from(site).title.pad_end(5)}"
-    expect player.press().contains("{row}  20 coins") and player.app.game.coins == 60
-    expect player.press("{index + 1}").contains("{row}      open") and player.app.game.coins == 40
+    expect player.press().contains("{row}  20 coins") and player.app.game().coins == 60
+    expect player.press("{index + 1}").contains("{row}      open") and player.app.game().coins == 40
   }
 }
 
@@ -119,8 +121,8 @@ fn Player.toggle_as_shown(edit self, key: Str, label: Str, work: Work) {
   screen = @press()
   purse = coins_beside(screen, "Year") else panic("no coins are shown")
   price = coins_beside(screen, "{key} {label}")
-  var works = copy @app.game.world.works, kept = purse
-  expect purse == @app.game.coins and (price is none) == works.has(work)
+  var works = copy @app.game().world.works, kept = purse
+  expect purse == @app.game().coins and (price is none) == works.has(work)
   match price {
     none => _ = works.swap_remove(work)
     some(cost) => if cost <= purse {
@@ -129,12 +131,12 @@ fn Player.toggle_as_shown(edit self, key: Str, label: Str, work: Work) {
     }
   }
 
-  expect coins_beside(@press(key), "Year") == kept and @app.game.world.works == works
+  expect coins_beside(@press(key), "Year") == kept and @app.game().world.works == works
 }
 
 test "each market and school costs the price beside it, and nothing else is opened or closed" {
   var player = Player()
-  for _ in 0..each(0, 150) { player.app.game.pass_turn() }
+  for _ in 0..each(0, 150) { player.app.timeline.pass_turn() }
 
   // The first round buys as much as the coins allow, and the second closes that.
   for _ in 0..2 {
@@ -165,25 +167,28 @@ test "a village's marks aren't hidden by its neighbor on the smallest screen" {
 test "the newest change is in the news" {
   var player = Player()
   screen = player.press("n".repeat(20))
-  wave = player.app.game.world.waves.last() else panic("no change in a century")
+  wave = player.app.game().world.waves.last() else panic("no change in a century")
   expect screen.contains("{wave.origin.title} began a new habit: {wave.habit}.")
 }
 
 test "a long history is cut short in its panel, and whole on its page, where time stands still" {
   var player = Player()
-  while player.app.game.world.word(:alder, 0).history().size < 30 { player.app.game.pass_turn() }
-  word = copy player.app.game.world.word(:alder, 0)
+  while player.app.game().world.word(:alder, 0).history().size < 30 {
+    player.app.timeline.pass_turn()
+  }
+
+  word = copy player.app.game().world.word(:alder, 0)
   screen = player.press(" ")
   expect screen.contains("“water” is {written(word.spelling)} in Alder")
   expect screen.contains("Settlers tapu")
     and screen.contains("{word.history().size - 4} more steps")
 
-  year = player.app.game.world.year
+  year = player.app.game().world.year
   expect player.press("h").contains(" {word.history()[0].year} {word.history()[0].site.title}")
   expect player.press(page_end)
     .contains("{word.history()[29].year} {word.history()[29].site.title}")
   player.wait(3)
-  expect player.app.game.world.year == year and player.press("h").contains("▸Alder◂")
+  expect player.app.game().world.year == year and player.press("h").contains("▸Alder◂")
 }
 
 // The lines that a word's history should have, with single spaces.
@@ -216,10 +221,10 @@ fn history_in(screen: Str) -> List<Text> {
 
 test "the history that's shown is the chosen word's in the chosen village, line for line" {
   var player = Player(size: (100, 45)), loans = 0, cut_short = 0
-  for _ in 0..150 { player.app.game.pass_turn() }
+  for _ in 0..150 { player.app.timeline.pass_turn() }
   for _ in Site.all {
     panel = history_in(player.press(right + down))
-    whole = history_lines(player.app.game.world.word(player.app.site, player.app.meaning))
+    whole = history_lines(player.app.game().world.word(player.app.site, player.app.meaning))
     expect history_in(player.press("h")) == whole
     _ = player.press("h")
 
@@ -240,8 +245,8 @@ test "the history that's shown is the chosen word's in the chosen village, line 
 
 // Returns a player who has made no move by `year`, with --seed 7.
 fn idle_until(year: Int) -> Player {
-  var player = Player { app: App { game: seeded(7) }, session: ui.Session.new((80, 24)) }
-  while player.app.game.world.year < year { player.app.game.pass_turn() }
+  var player = Player { app: App { timeline: begun(7) }, session: ui.Session.new((80, 24)) }
+  while player.app.game().world.year < year { player.app.timeline.pass_turn() }
   player
 }
 
@@ -251,14 +256,14 @@ test "the second change with a wording has its number in the news and in the lis
     .contains("In 125, Fern began a new habit: t → st between vowels (2).")
 
   var player = idle_until(300), screens = player.press("\t\t")
-  for _ in player.app.game.world.waves { screens.add(player.press(down)) }
+  for _ in player.app.game().world.waves { screens.add(player.press(down)) }
   expect screens.contains("▸  75 t → st between vowels  ")
   expect screens.contains("▸ 125 t → st between vowels (2) ")
 }
 
 test "at 80 by 24, the list shows every change of a long game by its whole name, with its reach" {
   var player = idle_until(2000)
-  waves = copy player.app.game.world.waves
+  waves = copy player.app.game().world.waves
   _ = player.press("\t\t")
   for wave in reverse waves {
     reach = Site.all.count(site => wave.has_reached(site))
@@ -283,7 +288,7 @@ test "a history names the change that the word underwent, also where the word wa
 test "the history under the map shortens a change's wording, and keeps its number" {
   var player = idle_until(1000), shortened = 0
   for meaning in 0..100 {
-    history = copy player.app.game.world.word(:alder, meaning).history()
+    history = copy player.app.game().world.word(:alder, meaning).history()
     rows = history_in(player.press())
     for back in 1..=min(history.size, 4) {
       (step, row) = (history[history.size - back], rows[rows.size - back])
@@ -310,7 +315,7 @@ test "the lens of tongues shows how well the chosen village understands each oth
 
   _ = player.press(right.repeat(3) + "12" + right + "3" + "n".repeat(199))
   screen = player.press()
-  survey = player.app.game.survey
+  survey = player.app.game().survey
   expect survey.tongues().size > 2 and screen.contains("{survey.tongues().size} tongues")
   expect Site.all.all(site => map_in(screen).contains(" {survey.between(:eddy, site)}%"))
 
@@ -323,7 +328,7 @@ test "the lens of changes shows where one began, and who taught it to whom" {
   expect player.press("\t\t" + up + down).contains("No sound has changed yet.")
 
   _ = player.press("n".repeat(40) + "\t\t\t")
-  waves = copy player.app.game.world.waves
+  waves = copy player.app.game().world.waves
   expect player.app.wave == waves.size - 1
 
   screen = player.press(down.repeat(100))
@@ -338,7 +343,7 @@ test "the lens of changes shows where one began, and who taught it to whom" {
 test "the dictionary has the chosen village's words, and puts one on the map" {
   var player = Player()
   screen = player.press("n".repeat(150) + "\td" + left)
-  said = written(player.app.game.world.word(:jetty, 1).spelling)
+  said = written(player.app.game().world.word(:jetty, 1).spelling)
   expect screen.contains("▸Jetty◂") and not screen.contains("Alder")
   expect screen.lines()
     .any(line => line.contains("fish") and line.contains(" ika ") and line.contains(said))
@@ -350,22 +355,23 @@ test "the years stop for the verdict, and can then go on" {
   screen = player.press("n".repeat(199) + "+++ ")
   expect not screen.contains("A thousand years")
   player.wait(2)
-  expect player.press("n ").contains("A thousand years") and player.app.game.world.year == 1000
-  expect player.press().contains("You win") == player.app.game.aim.is_met(player.app.game.survey)
+  expect player.press("n ").contains("A thousand years") and player.app.game().world.year == 1000
+  expect player.press().contains("You win")
+    == player.app.game().aim.is_met(player.app.game().survey)
   expect player.press("\rn").contains("Year 1005 paused")
 }
 
 test "the verdict tells a winner so" {
   var player = Player(:babel)
   while player.app.dialog is none {
-    if Site.all.first_where(site => not player.app.game.world.has(:school(site))) is some(site) {
+    if Site.all.first_where(site => not player.app.game().world.has(:school(site))) is some(site) {
       player.app.toggle(:school(site))
     }
 
     player.app.pass_turn()
   }
 
-  expect player.app.game.has_won == true and player.press().contains("You win!")
+  expect player.app.game().has_won == true and player.press().contains("You win!")
 }
 
 test "quitting asks first, and time waits for the answer" {
@@ -395,7 +401,7 @@ test "no keys break the screen or run up a debt" (choices: List<u8>) {
   for choice in choices.first_items(40) {
     events = player.session.active_events()
     player.session.send_event(events[choice % events.size])
-    expect player.press().contains("Year") and player.app.game.coins >= 0
+    expect player.press().contains("Year") and player.app.game().coins >= 0
     if player.session.has_quit() { return }
   }
 }

@@ -1,0 +1,41 @@
+// A whole game: how it began, the moves that the player kept, and every year that those led to.
+import random { Rng }
+import ./game { Aim, Game, Toggled }
+import ./vocabulary { Vocabulary }
+import ./world { Work }
+
+// What the first screen settles. `rng` is as inventing the words left it, so the seed is only for
+// the player to read.
+pub data Beginning { seed: Int, words: Vocabulary, aim: Aim, rng: Rng }
+
+// What the player opened or closed in one year, in order.
+pub type Moves = List<Work>
+
+// A turn's position in these lists is the number of turns before it, so the present is last.
+pub type Timeline {
+  pub readonly beginning: Frozen<Beginning>,
+  pub readonly moves: List<Moves>,
+  // The game as each year arrived, before the moves in it.
+  pub readonly arrivals: List<Frozen<Game>>,
+  pub readonly present: Game,
+} where moves.size == arrivals.size and moves.size > 0
+
+pub fn Timeline.new(take beginning: Beginning) -> Timeline {
+  present = Game.new(beginning.words, beginning.aim, beginning.rng)
+  Timeline { beginning: Frozen.of(beginning), moves: [[]], arrivals: [Frozen.of(present)], present }
+}
+
+pub fn Timeline.present_turn(self) -> Size { @moves.size - 1 }
+
+// A move that's refused isn't kept.
+pub fn Timeline.toggle(edit self, work: Work) -> Toggled {
+  toggled = @present.toggle(work)
+  if toggled is not :too_dear { @moves[@moves.size - 1].push(work) }
+  toggled
+}
+
+pub fn Timeline.pass_turn(edit self) {
+  @present.pass_turn()
+  @arrivals.push(Frozen.of(@present))
+  @moves.push([])
+}
