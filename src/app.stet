@@ -4,7 +4,7 @@ import ./game { Game, judgment_year }
 import ./timeline { Timeline }
 import ./turn { is_turn }
 import ./vocabulary { Meaning, word_count }
-import ./world { Work }
+import ./world { Work, years_per_turn }
 
 pub table Pace | turn_time: Duration {
   slow         | 2s
@@ -22,12 +22,14 @@ pub type Lens = word | tongues | changes
 
 pub data App {
   timeline: Timeline,
+  // How far the year that's shown is from the present.
+  turns_back: Size = 0,
   page: Page = :map,
   dialog: Dialog? = none,
   lens: Lens = :word,
   site: Site = :alder,
   meaning: Meaning = 0,
-  // The position of the chosen sound change, once there is one.
+  // The position of the chosen sound change, which may not have begun by the year that's shown.
   wave: Size = 0,
   pace: Pace = :steady,
   is_running: Bool = false,
@@ -36,7 +38,22 @@ pub data App {
 }
 
 // The game in the year that's shown.
-pub fn App.game(self) -> read Game { @timeline.present }
+pub fn App.game(self) -> read Game { @timeline.game_in(@timeline.present_turn() - @turns_back) }
+
+pub fn App.is_in_past(self) -> Bool { @turns_back > 0 }
+
+// Until the chosen change has begun, the newest stands in for it.
+pub fn App.wave_shown(self) -> Size { min(@wave, max(@game().world.waves.size - 1, 0)) }
+
+// Shows an earlier or a later year, from year 0 to the present, and stops the clock.
+pub fn App.move_year(edit self, years: Int) {
+  @turns_back = (@turns_back - years / years_per_turn).clamp(0, @timeline.present_turn())
+  (@is_running, @notice) = (false, "")
+}
+
+pub fn App.return_to_present(edit self) {
+  if @is_in_past() { @move_year(@turns_back * years_per_turn) }
+}
 
 pub fn App.move_site(edit self, step: Int) {
   @site = Site.all[(Int(@site) + step).floor_mod(site_count)]
@@ -56,7 +73,10 @@ pub fn App.move_choice(edit self, step: Int) {
       tongues = @game().survey.tongues()
       @site = tongues[(@game().survey.tongue_of(@site) + step).floor_mod(tongues.size)][0]
     }
-    :changes => if 0 <= @wave - step < @game().world.waves.size { @wave -= step }
+    :changes => {
+      wave = @wave_shown() - step
+      if 0 <= wave < @game().world.waves.size { @wave = wave }
+    }
   }
 }
 
@@ -64,14 +84,26 @@ pub fn App.change_pace(edit self, step: Int) {
   if Pace.all.get(Int(@pace) + step) is some(pace) { @pace = pace }
 }
 
+// In the past, this only goes on to what happened next.
 pub fn App.pass_turn(edit self) {
-  claim is_turn(old @timeline.present.world, @timeline.present.world)
+  claim (old self).is_in_past() or is_turn(old @timeline.present.world, @timeline.present.world)
+
+  if @is_in_past() {
+    @turns_back -= 1
+    (@is_running, @notice) = (@is_running and @is_in_past(), "")
+    return
+  }
 
   @timeline.pass_turn()
   if @game().world.year == judgment_year { (@dialog, @is_running) = (:verdict, false) }
 }
 
 pub fn App.toggle(edit self, work: Work) {
+  if @is_in_past() {
+    @notice = "This is the past. Esc returns to the present."
+    return
+  }
+
   name = match work {
     :ferry(lane) => "ferry between {lane.west.title} and {lane.east.title}"
     :market(site) => "market in {site.title}"

@@ -79,7 +79,7 @@ fn will_be_catching(app: App, wave: Wave, site: Site) -> Bool {
 
 fn change_caption(app: App, site: Site) -> Caption {
   unreached = Caption { text: "not here", color: unreached_color }
-  wave = app.game().world.waves.get(app.wave) else return unreached
+  wave = app.game().world.waves.get(app.wave_shown()) else return unreached
   arrival = wave.arrival(site) else return unreached
   Caption {
     text: "{arrival.teacher?.title else "began"} {arrival.year}",
@@ -95,7 +95,7 @@ fn changes_panel(app: App) {
     return ui.panel(title, width: :fill, height: :fill, () => ui.label("No sound has changed yet."))
   }
 
-  list_panel(title, waves.size, waves.size - 1 - app.wave, index => {
+  list_panel(title, waves.size, waves.size - 1 - app.wave_shown(), index => {
     wave = waves[waves.size - 1 - index]
     reach = Site.all.count(site => wave.has_reached(site))
     is_spreading = reach < site_count and Site.all.any(site => will_be_catching(app, wave, site))

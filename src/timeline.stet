@@ -27,6 +27,13 @@ pub fn Timeline.new(take beginning: Beginning) -> Timeline {
 
 pub fn Timeline.present_turn(self) -> Size { @moves.size - 1 }
 
+// An earlier turn is as it arrived, and the present has the moves made in it.
+pub fn Timeline.game_in(self, turn: Size) -> read Game {
+  require turn <= @present_turn()
+
+  if turn == @present_turn() { @present } else { @arrivals[turn].value }
+}
+
 // A move that's refused isn't kept.
 pub fn Timeline.toggle(edit self, work: Work) -> Toggled {
   toggled = @present.toggle(work)

@@ -10,8 +10,10 @@ import ./help
 import ./lenses
 import ./map
 import ./panels { key_line }
+import ./world { years_per_turn }
 
 const notice_time = 3s
+const years_per_leap = 100
 
 // Below this, the villages would cover each other.
 const least_columns = 60
@@ -28,7 +30,10 @@ pub fn show(edit app: App) {
 
   if ui.is_pressed(:left) { app.move_site(-1) }
   if ui.is_pressed(:right) { app.move_site(1) }
-  if ui.is_pressed(:escape) { app.page = :map }
+  if ui.is_pressed(:escape) {
+    if app.page is :map { app.return_to_present() } else { app.page = :map }
+  }
+
   if ui.is_pressed(:char('q')) { app.dialog = :quitting }
   match app.dialog {
     some(:verdict) => dialogs.verdict(edit app)
@@ -40,6 +45,7 @@ pub fn show(edit app: App) {
 fn history_page(edit app: App) {
   etymology.page(app)
   key_line([("←→", "village"), ("↑↓", "scroll"), ("esc", "back")])
+  year_keys(edit app)
   if ui.is_pressed(:char('h')) { app.page = :map }
 }
 
@@ -52,6 +58,7 @@ fn dictionary_page(edit app: App) {
     ("h", "history"),
     ("esc", "back"),
   ])
+  year_keys(edit app)
   if ui.is_pressed(:enter) { (app.page, app.lens) = (:map, :word) }
   if ui.is_pressed(:char('h')) { app.page = :history }
   if ui.is_pressed(:char('d')) { app.page = :map }
@@ -93,6 +100,7 @@ fn map_page(edit app: App, columns: Int, rows: Int) {
     ("q", "quit"),
   ])
   map_keys(edit app)
+  year_keys(edit app)
   if app.is_running and app.dialog is none and ui.every("turn", app.pace.turn_time) {
     app.pass_turn()
   }
@@ -104,6 +112,7 @@ fn map_page(edit app: App, columns: Int, rows: Int) {
 fn header(app: App) {
   game = app.game()
   clock = if app.is_running { "▸".repeat(Int(app.pace) + 1) } else { "paused" }
+  of_present = if app.is_in_past() { " of {app.timeline.present.world.year}" } else { "" }
   understanding = "{game.survey.average()}% understood"
   tongues = game.survey.tongues().size.with_noun("tongue", "tongues")
   (progress, needed, other) = match game.aim {
@@ -112,7 +121,7 @@ fn header(app: App) {
   }
 
   ui.row(gap: 2, () => {
-    ui.label("Year {game.world.year} {clock}", style: Style { bold: true })
+    ui.label("Year {game.world.year}{of_present} {clock}", style: Style { bold: true })
     ui.label("{game.coins} coins +{game.income()}", style: Style { color: :yellow })
     ui.spacer()
     ui.label(other)
@@ -140,4 +149,11 @@ fn map_keys(edit app: App) {
   if ui.is_pressed(:char('?')) { app.page = :help }
   if ui.is_pressed(:char('d')) { app.page = :dictionary }
   if ui.is_pressed(:char('h')) { app.page = :history }
+}
+
+fn year_keys(edit app: App) {
+  if ui.is_pressed(:char(',')) { app.move_year(-years_per_turn) }
+  if ui.is_pressed(:char('.')) { app.move_year(years_per_turn) }
+  if ui.is_pressed(:char('<')) { app.move_year(-years_per_leap) }
+  if ui.is_pressed(:char('>')) { app.move_year(years_per_leap) }
 }
