@@ -15,7 +15,7 @@ pub table Pace | turn_time: Duration {
 
 // Time passes only on the map, with no dialog over it.
 pub type Page = map | history | dictionary | help
-pub type Dialog = verdict | quitting
+pub type Dialog = verdict | quitting | playing_on
 
 // What the map says about each village.
 pub type Lens = word | tongues | changes
@@ -53,6 +53,15 @@ pub fn App.move_year(edit self, years: Int) {
 
 pub fn App.return_to_present(edit self) {
   if @is_in_past() { @move_year(@turns_back * years_per_turn) }
+}
+
+// Makes the earlier year that's shown the present.
+pub fn App.play_on(edit self) {
+  require @is_in_past()
+
+  @wave = @wave_shown()
+  @timeline.go_back_to(@timeline.present_turn() - @turns_back)
+  (@turns_back, @is_running, @notice) = (0, false, "")
 }
 
 pub fn App.move_site(edit self, step: Int) {
@@ -100,7 +109,7 @@ pub fn App.pass_turn(edit self) {
 
 pub fn App.toggle(edit self, work: Work) {
   if @is_in_past() {
-    @notice = "This is the past. Esc returns to the present."
+    @notice = "This is the past. Press r to play on from here."
     return
   }
 

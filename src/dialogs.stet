@@ -30,12 +30,28 @@ pub fn verdict(edit app: App) {
   })
 }
 
+pub fn playing_on(edit app: App) {
+  (shown, present) = (app.game().world.year, app.timeline.present.world.year)
+  ui.dialog("playing on", "Play on from {shown}?", gap: 1, () => {
+    ui.text("The years from {shown} to {present} will be lost, with your moves in them.")
+    key_line([("y", "play on from here"), ("esc", "keep them")])
+    if ui.is_pressed(:char('y')) {
+      app.play_on()
+      app.dialog = none
+    }
+
+    if is_declined() { app.dialog = none }
+  })
+}
+
+fn is_declined() -> Bool { ui.is_pressed(:char('n')) or ui.is_pressed(:escape) }
+
 // Asks whether to quit, with a warning of what that would lose. `stay` has to close the dialog.
 pub fn quitting(warning: Str, stay: fn()) {
   ui.dialog("quitting", "Leave the islands?", gap: 1, () => {
     ui.text(warning)
     key_line([("y", "quit"), ("esc", "stay")])
     if ui.is_pressed(:char('y')) { ui.quit() }
-    if ui.is_pressed(:char('n')) or ui.is_pressed(:escape) { stay() }
+    if is_declined() { stay() }
   })
 }

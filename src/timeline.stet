@@ -46,3 +46,13 @@ pub fn Timeline.pass_turn(edit self) {
   @arrivals.push(Frozen.of(@present))
   @moves.push([])
 }
+
+// Makes a turn the present, as it arrived, and forgets all that came after.
+pub fn Timeline.go_back_to(edit self, turn: Size) {
+  require turn < @present_turn()
+
+  @present = @arrivals[turn].value
+  @arrivals.truncate(turn + 1)
+  @moves.truncate(turn)
+  @moves.push([])
+}

@@ -38,6 +38,7 @@ pub fn show(edit app: App) {
   match app.dialog {
     some(:verdict) => dialogs.verdict(edit app)
     some(:quitting) => dialogs.quitting("The game isn't saved.", () => { app.dialog = none })
+    some(:playing_on) => dialogs.playing_on(edit app)
     none => {}
   }
 }
@@ -144,6 +145,7 @@ fn map_keys(edit app: App) {
   if ui.is_pressed(:char('s')) { app.toggle(:school(app.site)) }
   if ui.is_pressed(:char(' ')) { app.is_running = not app.is_running }
   if ui.is_pressed(:char('n')) { app.pass_turn() }
+  if ui.is_pressed(:char('r')) and app.is_in_past() { app.dialog = :playing_on }
   if ui.is_pressed(:char('+')) or ui.is_pressed(:char('=')) { app.change_pace(1) }
   if ui.is_pressed(:char('-')) { app.change_pace(-1) }
   if ui.is_pressed(:char('?')) { app.page = :help }

@@ -553,3 +553,44 @@ test "every earlier year shows the screen that it arrived with, and looking alte
   _ = player.press(escape)
   expect described(player.app.game()) == present and player.app.timeline.moves == moves
 }
+
+fn Player.water_in(self, site: Site) -> Text { written(@app.game().world.word(site, 0).spelling) }
+
+test "playing on from an earlier year asks first, and then the lost years leave no trace" {
+  var player = with_market()
+  _ = player.press("n".repeat(180) + "\r" + "<".repeat(9) + ",".repeat(10))
+  expect player.press(" r").contains("The years from 50 to 1000 will be lost")
+  player.wait(3)
+  expect player.press(each(escape, "n")).contains("Year 50 of 1000") and player.app.dialog is none
+
+  screen = player.press("ry")
+  expect screen.contains("Year 50 paused  111 coins") and screen.contains("▸Dune◂")
+  expect player.press(".") == screen and player.press("r") == screen
+
+  expect player.press("n".repeat(190)).contains("A thousand years")
+  expect player.tally() == (1000, 134, 898, 9, 30) and player.water_in(:alder) == "aröž"
+  expect described(player.app.game()) == described(idle_until(1000).app.game())
+}
+
+test "one more ferry in an earlier year gives another game" {
+  var player = after_verdict()
+  screen = player.press("<".repeat(9) + "ry1")
+  expect screen.contains("Alder and Cairn is open")
+    and screen.contains("Year 100 paused  141 coins")
+  expect player.press("n".repeat(180)).contains("A thousand years")
+  expect player.tally() == (1000, 121, 1063, 1, 50)
+  expect player.water_in(:alder) == "dag" and player.water_in(:jetty) == "noŋgo"
+}
+
+test "playing on from the year of the verdict doesn't repeat it" {
+  var player = after_verdict()
+  expect player.press("nn,,ry").contains("Year 1000 paused") and player.app.dialog is none
+  expect player.press("n").contains("Year 1005") and player.app.dialog is none
+  expect player.app.game().has_won == false
+}
+
+test "a change that was chosen in the lost years is forgotten" {
+  var player = idle_until(300)
+  _ = player.press("\t\t<<ry")
+  expect player.app.wave == player.app.game().world.waves.size - 1
+}
