@@ -56,3 +56,17 @@ pub fn Timeline.go_back_to(edit self, turn: Size) {
   @moves.truncate(turn)
   @moves.push([])
 }
+
+// Plays a game straight through. Returns none if it has no year, or if a move is refused.
+pub fn Timeline.replay(take beginning: Beginning, moves: [Moves]) -> Timeline? {
+  if moves.is_empty() { return none }
+  var timeline = Timeline.new(beginning)
+  for turn, works in moves {
+    if turn > 0 { timeline.pass_turn() }
+    for work in works {
+      if timeline.toggle(work) is :too_dear { return none }
+    }
+  }
+
+  timeline
+}

@@ -69,13 +69,15 @@ pub fn parse_spelling(typed: Str) -> Spelling {
   Spelling.of(letters) else fail Mistake.no_letters
 }
 
+fn is_printable(meaning: Str) -> Bool { not meaning.chars.any(char => char.is_unsafe_to_print()) }
+
 // A line is "meaning = word", or just a word, which then means itself.
 fn parse_entry(line: Str) -> Entry {
   (before, after) = line.cut('=')
   spelling = parse_spelling(after else before)
   meaning = tidied(before)
   if meaning.is_empty() { fail Mistake.no_meaning }
-  if meaning.chars.any(char => char.is_unsafe_to_print()) { fail Mistake.unprintable_meaning }
+  if not is_printable(meaning) { fail Mistake.unprintable_meaning }
   Entry { meaning, spelling }
 }
 
@@ -96,6 +98,13 @@ pub fn parse(text: Str) -> List<Entry> {
   }
 
   entries
+}
+
+// Whether words from elsewhere keep the rules that `parse` holds a player's words to.
+pub fn are_allowed(entries: [Entry]) -> Bool {
+  Set.of(entries.map(entry => entry.meaning)).size == entries.size and entries.all(entry => {
+    not entry.meaning.is_empty() and is_printable(entry.meaning) and entry.spelling.all(is_letter)
+  })
 }
 
 // The supplied words come first, and invented ones make up the hundred.
