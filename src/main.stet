@@ -6,6 +6,7 @@ import system
 import terminal
 import extra/term_ui as ui
 import ./app { App }
+import ./savefile
 import ./setup { Setup }
 import ./view
 import ./vocabulary { Entry }
@@ -14,10 +15,13 @@ import ./vocabulary { Entry }
 data Options {
   // up to 100 words for the settlers, with a line such as "water = aqua" for each
   words: cli.File?,
-  seed: Int?,  // the same seed and the same moves give the same game
-}
+  seed: Int?,       // the same seed and the same moves give the same game
+  load: cli.File?,  // go on with a saved game
+} where load is none or (words is none and seed is none), "--load can't go with --seed or --words"
 
-Options is cli.Cli { words as "--words FILE", seed as "--seed N" }
+Options is cli.Cli {
+  words as "--words FILE", seed as "--seed N", load as "--load FILE"
+}
 
 // How long the program has to finish after a signal such as SIGTERM.
 const time_to_stop = 5s
@@ -52,8 +56,27 @@ fn read_words(file: cli.File?) -> List<Entry> {
   if file is some(named) { vocabulary.parse(io.read_text(named.path())) } else { [] }
 }
 
+// The rest of a file isn't read unless it begins as a game does, since it could be of any size.
+fn load(file: cli.File) -> App {
+  var input = io.reader(file.path())
+  _ = input.fill(savefile.signature.size)
+  if not input.buffered().starts_with(savefile.signature) { fail savefile.Flaw.not_a_game }
+  App { timeline: savefile.decode(input.read_all()) }
+}
+
 fn main() -> u8 {
   options = cli.read<Options>("islands") catch e { return cli.report(e) }
+  if options.load is some(file) {
+    app = load(file) catch e {
+      return match e {
+        io.Error(reason) => io.report(2, "islands: can't load the game: {reason}")
+        savefile.Flaw(flaw) => io.report(2, "islands: can't load {file}: {flaw.message}")
+      }
+    }
+
+    return play(:playing(app))
+  }
+
   supplied = read_words(options.words) catch e {
     return match e {
       io.Error(reason) => io.report(2, "islands: can't read the words: {reason}")
@@ -64,7 +87,11 @@ fn main() -> u8 {
     }
   }
 
-  var stage = Stage.preparing(Setup.new(supplied, options.seed else Random.below(1_000_000)))
+  play(:preparing(Setup.new(supplied, options.seed else Random.below(1_000_000))))
+}
+
+// Returns the exit code.
+fn play(take stage: Stage) -> u8 {
   ending = run_on_screen(edit stage) catch e {
     return io.report(1, "islands: can't use the terminal: {e}")
   }

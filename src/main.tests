@@ -2,6 +2,7 @@
 import sockets { FakeSignals }
 import system { FakeDisk, FakeEnv, FakeLog, FakeStdin, FakeStdout }
 import unix { FakeTerminal }
+import ./helpers { begun }
 
 with Env = FakeEnv.new(),
   Fs, Disk, FileInfo, FileControl = FakeDisk.new(),
@@ -83,4 +84,46 @@ test "a bad or missing file of words is reported before the screen is taken" {
   expect main() == 2
   expect Log.lines[2] == "islands: line 3 of the words: the settlers have no letter ă"
   expect Stdout.out.is_empty()
+}
+
+fn saved_in(year: Int) -> List<u8> {
+  var timeline = begun(7)
+  while timeline.present.world.year < year { timeline.pass_turn() }
+  savefile.encode(timeline)
+}
+
+test "a loaded game opens paused in its present, without the first screen or the verdict" {
+  run_as_written()
+  Fs.files["old.game"] = saved_in(1000)
+  Env.arguments = ["--load", "old.game"]
+  Stdin.after(5s, "\x03")
+  expect main() == 130 and Stdout.out.contains("Year 1000 paused") and Stdout.out.contains("aröž")
+  expect not Stdout.out.contains(each("set sail", "A thousand years", "1005"))
+}
+
+test "a file that isn't a whole game is reported before the screen is taken" {
+  run_as_written()
+  whole = saved_in(200)
+  Fs.files["empty"] = []
+  Fs.files["words"] = copy "man = tāne\n".bytes
+  Fs.files["half"] = copy whole[..whole.size / 2]
+  (name, message) = each(
+    ("missing", "can't load the game: \"missing\": no such file or folder"),
+    ("empty", "can't load empty: it isn't a saved game"),
+    ("words", "can't load words: it isn't a saved game"),
+    ("half", "can't load half: it's cut short or damaged"),
+  )
+
+  Env.arguments = ["--load", name]
+  expect main() == 2 and Log.lines == ["islands: {message}"] and Stdout.out.is_empty()
+}
+
+test "a loaded game has its own seed and words" {
+  run_as_written()
+  Fs.files["old.game"] = saved_in(0)
+  Fs.files["latin.txt"] = copy "water = aqua".bytes
+  (option, value) = each(("--seed", "7"), ("--words", "latin.txt"))
+  Env.arguments = ["--load", "old.game", option, value]
+  expect main() == 2 and Stdout.out.is_empty()
+  expect Log.lines[0].contains("--load can't go with --seed or --words")
 }
