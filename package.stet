@@ -3,3 +3,7 @@ stet 55 sha384:26ddffcae810c9e652173bd82c143449b901fbec22662ef3d37be99e9c436ea6b
 // All that this program may access. If its code needs more, stet check says what to add.
 limits src/main.stet
   may read $--words, $--load
+  // The player types the name to save under, and it may be in any folder.
+  may edit anything
+  only src/saving may use system.any_path, files except files.read
+  only src/main, src/saving may use files.read

@@ -15,7 +15,13 @@ pub table Pace | turn_time: Duration {
 
 // Time passes only on the map, with no dialog over it.
 pub type Page = map | history | dictionary | help
-pub type Dialog = verdict | quitting | playing_on
+pub type Dialog = verdict | quitting | playing_on | naming(Request) | replacing(Request)
+
+// A save that the player has asked for.
+pub data Request { name: Text }
+
+// The file that was last saved or loaded.
+pub data LastSave { name: Text }
 
 // What the map says about each village.
 pub type Lens = word | tongues | changes
@@ -35,6 +41,7 @@ pub data App {
   is_running: Bool = false,
   // The answer to the player's last move.
   notice: Text = "",
+  last_save: LastSave? = none,
 }
 
 // The game in the year that's shown.
@@ -63,6 +70,14 @@ pub fn App.play_on(edit self) {
   @timeline.go_back_to(@timeline.present_turn() - @turns_back)
   (@turns_back, @is_running, @notice) = (0, false, "")
 }
+
+pub fn App.ask_to_save(edit self) {
+  name = @last_save?.name else "islands-{@timeline.beginning.seed}.game"
+  @dialog = :naming(Request { name })
+}
+
+// Notes that the file with this name has the game as it is now.
+pub fn App.mark_saved(edit self, name: Str) { @last_save = LastSave { name } }
 
 pub fn App.move_site(edit self, step: Int) {
   @site = Site.all[(Int(@site) + step).floor_mod(site_count)]

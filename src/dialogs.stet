@@ -44,7 +44,7 @@ pub fn playing_on(edit app: App) {
   })
 }
 
-fn is_declined() -> Bool { ui.is_pressed(:char('n')) or ui.is_pressed(:escape) }
+pub fn is_declined() -> Bool { ui.is_pressed(:char('n')) or ui.is_pressed(:escape) }
 
 // Asks whether to quit, with a warning of what that would lose. `stay` has to close the dialog.
 pub fn quitting(warning: Str, stay: fn()) {

@@ -61,7 +61,9 @@ fn load(file: cli.File) -> App {
   var input = io.reader(file.path())
   _ = input.fill(savefile.signature.size)
   if not input.buffered().starts_with(savefile.signature) { fail savefile.Flaw.not_a_game }
-  App { timeline: savefile.decode(input.read_all()) }
+  var app = App { timeline: savefile.decode(input.read_all()) }
+  app.mark_saved(file.text())
+  app
 }
 
 fn main() -> u8 {

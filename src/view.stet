@@ -10,6 +10,7 @@ import ./help
 import ./lenses
 import ./map
 import ./panels { key_line }
+import ./saving
 import ./world { years_per_turn }
 
 const notice_time = 3s
@@ -39,6 +40,8 @@ pub fn show(edit app: App) {
     some(:verdict) => dialogs.verdict(edit app)
     some(:quitting) => dialogs.quitting("The game isn't saved.", () => { app.dialog = none })
     some(:playing_on) => dialogs.playing_on(edit app)
+    some(:naming(request)) => saving.name_dialog(edit app, request)
+    some(:replacing(request)) => saving.replace_dialog(edit app, request)
     none => {}
   }
 }
@@ -146,6 +149,7 @@ fn map_keys(edit app: App) {
   if ui.is_pressed(:char(' ')) { app.is_running = not app.is_running }
   if ui.is_pressed(:char('n')) { app.pass_turn() }
   if ui.is_pressed(:char('r')) and app.is_in_past() { app.dialog = :playing_on }
+  if ui.is_pressed(:char('w')) { app.ask_to_save() }
   if ui.is_pressed(:char('+')) or ui.is_pressed(:char('=')) { app.change_pace(1) }
   if ui.is_pressed(:char('-')) { app.change_pace(-1) }
   if ui.is_pressed(:char('?')) { app.page = :help }

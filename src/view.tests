@@ -1,13 +1,17 @@
 // A Session runs the view with no terminal.
 import random
+import system { FakeDisk }
 import ./chart { Site }
 import ./game { Aim }
 import ./helpers { begun, described, settled }
+import ./savefile
 import ./sounds { written }
 import ./timeline { Beginning, Timeline }
 import ./vocabulary { is_letter }
 import ./words { Word }
 import ./world { Work }
+
+with Fs, Disk, FileInfo, FileControl = FakeDisk.new()
 
 const escape = "\x1b"
 const up = "\x1b[A"
@@ -15,6 +19,7 @@ const down = "\x1b[B"
 const right = "\x1b[C"
 const left = "\x1b[D"
 const page_end = "\x1b[F"
+const clear_input = "\x15"
 
 type Player { app: App, session: ui.Session }
 
@@ -593,4 +598,68 @@ test "a change that was chosen in the lost years is forgotten" {
   var player = idle_until(300)
   _ = player.press("\t\t<<ry")
   expect player.app.wave == player.app.game().world.waves.size - 1
+}
+
+fn year_saved_in(name: Str) -> Int? {
+  timeline = savefile.decode(try Fs.files.get(name)) catch flaw { panic("{flaw.message}") }
+  timeline.present.world.year
+}
+
+test "saving offers a name, waits for the answer, and saves the whole game from an earlier year" {
+  var player = idle_until(200)
+  expect player.press("< w").contains("islands-7.game")
+  player.wait(3)
+  expect player.press(escape).contains("Year 100 of 200") and Fs.files.is_empty()
+
+  screen = player.press("w\r")
+  expect screen.contains("Saved as islands-7.game.") and screen.contains("Year 100 of 200")
+  expect year_saved_in("islands-7.game") == 200 and Fs.files.size == 1
+}
+
+test "the last file is offered again, and only that one is replaced without asking" {
+  var player = idle_until(10)
+  expect player.press("w{clear_input}my wry, quiet game\r").contains("Saved as my wry, quiet game.")
+  expect player.press("nw\r").contains("Saved as") and year_saved_in("my wry, quiet game") == 15
+  expect player.press("nw{clear_input}./my wry, quiet game\r").contains("Saved as")
+  expect player.press("nw{clear_input}other\r").contains("Saved as other.")
+
+  expect player.press("nw{clear_input}my wry, quiet game\r").contains("Replace the file?")
+  expect year_saved_in("my wry, quiet game") == 20
+  expect player.press("y").contains("Saved as") and year_saved_in("my wry, quiet game") == 30
+  expect year_saved_in("other") == 25
+}
+
+test "a new game asks before it saves over a file, and declining leaves that as it was" {
+  _ = idle_until(200).press("w\r")
+  before = copy Fs.files
+  var player = idle_until(0)
+  for _ in 0..2 {
+    expect player.press("w\r\r").contains("There's already a file named islands-7.game.")
+    expect player.press(each("n", escape)).contains("The game wasn't saved.")
+  }
+
+  expect Fs.files == before and player.app.dialog is none
+}
+
+test "a save that fails says why, and the game goes on with its last file whole" {
+  var player = idle_until(10)
+  _ = player.press("w\rn")
+  expect player.press("w{clear_input}nowhere/a.game\r")
+    .contains("Can't save: no such file or folder (nowhere/a.game).")
+  expect player.press("w{clear_input}\r").contains("Can't save: the file needs a name.")
+
+  Fs.free_bytes = 0
+  screen = player.press("w\r")
+  expect screen.contains("Can't save: ") and screen.contains("(islands-7.game)")
+  expect year_saved_in("islands-7.game") == 10 and player.press("n").contains("Year 20")
+}
+
+test "a power cut during a save leaves the old game or the new" {
+  var player = idle_until(10)
+  _ = player.press("w\rn")
+  Disk.power_loss_after = each(0..10)
+  is_reported = player.press("w\r").contains("Saved as")
+  Disk.restart(each(0..10))
+  year = year_saved_in("islands-7.game")
+  expect year == 15 or (year == 10 and not is_reported)
 }

@@ -1,0 +1,64 @@
+// Saving a game: the questions that the player is asked, and the writing of the file.
+import io
+import system
+import extra/term_ui as ui
+import ./app { App, Request }
+import ./dialogs { is_declined }
+import ./panels { key_line }
+import ./savefile
+
+pub fn name_dialog(edit app: App, take request: Request) {
+  ui.dialog("naming", "Save the game as", gap: 1, () => {
+    is_done = ui.text_input("name", edit request.name)
+    app.dialog = :naming(request)
+    key_line([("enter", "save"), ("esc", "cancel")])
+    if is_done {
+      save(edit app, request, may_replace: is_last_file(app, request.name))
+    }
+
+    if ui.is_pressed(:escape) { app.dialog = none }
+  })
+}
+
+pub fn replace_dialog(edit app: App, request: Request) {
+  ui.dialog("replacing", "Replace the file?", gap: 1, () => {
+    ui.text("There's already a file named {request.name}.")
+    key_line([("y", "replace it"), ("esc", "keep it")])
+    if ui.is_pressed(:char('y')) { save(edit app, request, may_replace: true) }
+    if is_declined() { report(edit app, "The game wasn't saved.") }
+  })
+}
+
+// The player typed the name, so it may lead anywhere.
+fn path_of(name: Str) -> Path { system.any_path(name) }
+
+// The name may be spelled another way. If there's no telling, the player will be asked.
+fn is_last_file(app: App, name: Str) -> Bool {
+  last = app.last_save else return false
+  io.is_same_file(path_of(last.name), path_of(name)) catch _ { false }
+}
+
+// Either way of writing leaves an earlier file whole until the new one is.
+fn save(edit app: App, request: Request, may_replace: Bool) {
+  if request.name.is_empty() {
+    return report(edit app, "Can't save: the file needs a name.")
+  }
+
+  (path, file) = (path_of(request.name), savefile.encode(app.timeline))
+  (if may_replace { io.save(path, file) } else { io.save_new(path, file) }) catch e {
+    if e.reason is :exists and not may_replace {
+      app.dialog = :replacing(request)
+    } else {
+      // The reason comes first, since a long name would push it off the screen.
+      report(edit app, "Can't save: {e.reason} ({request.name}).")
+    }
+
+    return
+  }
+
+  app.mark_saved(request.name)
+  report(edit app, "Saved as {request.name}.")
+}
+
+// Closes the dialog. Only the map shows a notice.
+fn report(edit app: App, notice: Str) { (app.dialog, app.page, app.notice) = (none, :map, notice) }
