@@ -1,7 +1,7 @@
 // A game in progress: what the player is looking at, and what they can do.
 import ./chart { Site, site_count }
 import ./game { Game, judgment_year }
-import ./timeline { Timeline }
+import ./timeline { Moves, Timeline }
 import ./turn { is_turn }
 import ./vocabulary { Meaning, word_count }
 import ./world { Work, years_per_turn }
@@ -18,10 +18,10 @@ pub type Page = map | history | dictionary | help
 pub type Dialog = verdict | quitting | playing_on | naming(Request) | replacing(Request)
 
 // A save that the player has asked for.
-pub data Request { name: Text }
+pub data Request { name: Text, then_quits: Bool }
 
-// The file that was last saved or loaded.
-pub data LastSave { name: Text }
+// The file that was last saved or loaded, and the moves that it has for each year.
+pub data LastSave { name: Text, moves: List<Moves> }
 
 // What the map says about each village.
 pub type Lens = word | tongues | changes
@@ -71,13 +71,18 @@ pub fn App.play_on(edit self) {
   (@turns_back, @is_running, @notice) = (0, false, "")
 }
 
-pub fn App.ask_to_save(edit self) {
+pub fn App.ask_to_save(edit self, then_quits: Bool = false) {
   name = @last_save?.name else "islands-{@timeline.beginning.seed}.game"
-  @dialog = :naming(Request { name })
+  @dialog = :naming(Request { name, then_quits })
 }
 
 // Notes that the file with this name has the game as it is now.
-pub fn App.mark_saved(edit self, name: Str) { @last_save = LastSave { name } }
+pub fn App.mark_saved(edit self, name: Str) {
+  @last_save = LastSave { name, moves: @timeline.moves }
+}
+
+// The same moves give the same game, so it doesn't matter what was played and lost in between.
+pub fn App.is_saved(self) -> Bool { @last_save is some(last) and last.moves == @timeline.moves }
 
 pub fn App.move_site(edit self, step: Int) {
   @site = Site.all[(Int(@site) + step).floor_mod(site_count)]

@@ -46,12 +46,21 @@ pub fn playing_on(edit app: App) {
 
 pub fn is_declined() -> Bool { ui.is_pressed(:char('n')) or ui.is_pressed(:escape) }
 
-// Asks whether to quit, with a warning of what that would lose. `stay` has to close the dialog.
-pub fn quitting(warning: Str, stay: fn()) {
+pub type Answer = stay | save
+
+// Asks whether to quit, with a warning of what that would lose. The caller has to close the dialog
+// if there's an answer.
+pub fn quitting(warning: Str, offers_save: Bool = false) -> Answer? {
+  var answer: Answer? = none
   ui.dialog("quitting", "Leave the islands?", gap: 1, () => {
     ui.text(warning)
-    key_line([("y", "quit"), ("esc", "stay")])
+    var keys: List<(Str, Str)> = [("y", "quit"), ("esc", "stay")]
+    if offers_save { keys.insert(1, ("w", "save and quit")) }
+    key_line(keys)
     if ui.is_pressed(:char('y')) { ui.quit() }
-    if is_declined() { stay() }
+    if offers_save and ui.is_pressed(:char('w')) { answer = :save }
+    if is_declined() { answer = :stay }
   })
+
+  answer
 }

@@ -2,6 +2,7 @@
 import sockets { FakeSignals }
 import system { FakeDisk, FakeEnv, FakeLog, FakeStdin, FakeStdout }
 import unix { FakeTerminal }
+import extra/tui
 import ./helpers { begun }
 
 with Env = FakeEnv.new(),
@@ -126,4 +127,68 @@ test "a loaded game has its own seed and words" {
   Env.arguments = ["--load", "old.game", option, value]
   expect main() == 2 and Stdout.out.is_empty()
   expect Log.lines[0].contains("--load can't go with --seed or --words")
+}
+
+// Runs the program, types each step's keys a second apart, and returns its exit code and the last
+// screen that it drew.
+fn played(arguments: [Text], steps: [Text]) -> (u8, Text) {
+  Env.arguments = copy arguments
+  Stdout.out.clear()
+  for at, keys in steps { Stdin.after(1s * (at + 1), keys) }
+  code = main()
+  var pane = tui.Pane.new(80, 24, 0)
+  _ = pane.push(Stdout.out[..(Stdout.out.find_bytes("\x1b[?1049l") else panic("no screen"))])
+  (code, pane.frame(0).text())
+}
+
+// Saves a game of Babel in 200, from a look at 100, and removes its file of words.
+fn save_babel() {
+  Fs.files["words.txt"] = copy "man = tāne".bytes
+  keys = "\x1b[Cezuzu\rb\rm" + "n".repeat(40) + "<w\r"
+  (code, screen) = played(["--seed", "7", "--words", "words.txt"], [keys, "q"])
+  expect code == 0 and screen.contains("Saved as islands-7.game.")
+  _ = Fs.files.swap_remove("words.txt")
+}
+
+// Returns the screen after the keys, in the game that `save_babel` saved.
+fn loaded(keys: Text) -> Text { played(["--load", "islands-7.game"], [keys, "\x03"]).1 }
+
+test "a saved game needs no file of words, has all of its past, and goes on as it would have" {
+  run_as_written()
+  save_babel()
+  present = loaded("")
+  expect present.contains("Year 200 paused  200 coins") and present.contains("54% understood")
+  expect present.contains("“man” is tāñe in Alder") and present.contains("▸Alder $◂")
+  expect loaded("\x1b[B").contains("“water” is zozu in Alder")
+
+  first = loaded("<<")
+  expect first.contains("Year 0 of 200 paused  60 coins") and first.contains("▸Alder◂")
+
+  verdict = loaded("n".repeat(160))
+  expect verdict.contains("Year 1000 paused  821 coins") and verdict.contains("31% understood")
+  expect verdict.contains("You lose. Too many villages")
+  expect verdict.contains("After 127 sound changes, the islands have 6 tongues")
+}
+
+test "a loaded game quits at once, and saves over its own file without asking" {
+  run_as_written()
+  Fs.files["old.game"] = saved_in(10)
+  expect played(["--load", "old.game"], [",", "q"]).0 == 0
+  expect played(["--load", "old.game"], ["nqw", "\r"]).0 == 0
+  expect Fs.files["old.game"] == saved_in(15)
+}
+
+test "after a save has failed, quitting still asks" {
+  run_as_written()
+  save_babel()
+  screen = loaded("nw\x15nowhere/islands.game\rq")
+  expect screen.contains("The game isn't saved.")
+  expect Stdout.out.contains("Can't save: no such file or folder")
+}
+
+test "Ctrl-C works in every dialog" {
+  run_as_written()
+  Fs.files["islands-7.game"] = [1]
+  keys = each("e", "ezuzu\rq", "\rq", "\rn,r", "\rw", "\rw\r")
+  expect played(["--seed", "7"], [keys, "\x03"]).0 == 130 and Fs.files["islands-7.game"] == [1]
 }

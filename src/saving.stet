@@ -11,7 +11,10 @@ pub fn name_dialog(edit app: App, take request: Request) {
   ui.dialog("naming", "Save the game as", gap: 1, () => {
     is_done = ui.text_input("name", edit request.name)
     app.dialog = :naming(request)
-    key_line([("enter", "save"), ("esc", "cancel")])
+    key_line([
+      ("enter", if request.then_quits { "save and quit" } else { "save" }),
+      ("esc", "cancel"),
+    ])
     if is_done {
       save(edit app, request, may_replace: is_last_file(app, request.name))
     }
@@ -58,6 +61,7 @@ fn save(edit app: App, request: Request, may_replace: Bool) {
 
   app.mark_saved(request.name)
   report(edit app, "Saved as {request.name}.")
+  if request.then_quits { ui.quit() }
 }
 
 // Closes the dialog. Only the map shows a notice.

@@ -71,8 +71,8 @@ pub fn show(edit setup: Setup) -> Timeline? {
   })
 
   if setup.draft is not none { respelling_dialog(edit setup) }
-  if setup.is_quitting {
-    dialogs.quitting("The respelled words will be lost.", () => { setup.is_quitting = false })
+  if setup.is_quitting and dialogs.quitting("The respelled words will be lost.") is :stay {
+    setup.is_quitting = false
   }
 
   if ui.is_pressed(:char('t')) { setup.aim = :trade }

@@ -35,10 +35,17 @@ pub fn show(edit app: App) {
     if app.page is :map { app.return_to_present() } else { app.page = :map }
   }
 
-  if ui.is_pressed(:char('q')) { app.dialog = :quitting }
+  if ui.is_pressed(:char('q')) {
+    if app.is_saved() { ui.quit() } else { app.dialog = :quitting }
+  }
+
   match app.dialog {
     some(:verdict) => dialogs.verdict(edit app)
-    some(:quitting) => dialogs.quitting("The game isn't saved.", () => { app.dialog = none })
+    some(:quitting) => match dialogs.quitting("The game isn't saved.", offers_save: true) {
+      some(:stay) => app.dialog = none
+      some(:save) => app.ask_to_save(then_quits: true)
+      none => {}
+    }
     some(:playing_on) => dialogs.playing_on(edit app)
     some(:naming(request)) => saving.name_dialog(edit app, request)
     some(:replacing(request)) => saving.replace_dialog(edit app, request)
@@ -77,7 +84,10 @@ fn help_page(edit app: App) {
 // `columns` and `rows` are the size of the whole screen.
 fn map_page(edit app: App, columns: Int, rows: Int) {
   if columns < least_columns or rows < least_rows {
-    return ui.text("The map needs a terminal of at least {least_columns} by {least_rows}.")
+    // A save on quitting can fail here too.
+    return ui.text(
+      "The map needs a terminal of at least {least_columns} by {least_rows}. {app.notice}"
+    )
   }
 
   ui.canvas((edit frame) => map.draw(edit frame, app.game().world, app.site, lenses.captions(app)))

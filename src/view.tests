@@ -663,3 +663,45 @@ test "a power cut during a save leaves the old game or the new" {
   year = year_saved_in("islands-7.game")
   expect year == 15 or (year == 10 and not is_reported)
 }
+
+test "quitting doesn't ask if the game is as last saved, wherever the player has looked" {
+  var player = with_market()
+  _ = player.press("w\r" + each("", "<", ",n", "\t" + down + "d", ",mrn", "nn,,ry", "wx" + escape))
+  _ = player.press("q")
+  expect player.session.has_quit()
+}
+
+test "quitting doesn't ask after going back and making the same moves, or after a refused one" {
+  var player = with_market()
+  _ = player.press("w\r<ry" + "n".repeat(10) + "m" + "n".repeat(10) + "q")
+  expect player.session.has_quit()
+
+  var poor = idle_until(0)
+  expect poor.press("mw{clear_input}poor\rs").contains("you have 10")
+  _ = poor.press("q")
+  expect poor.session.has_quit()
+}
+
+test "quitting asks once a year has passed, a move is made or years are lost" {
+  var player = with_market()
+  expect player.press("w\r" + each("n", "s", "ss", "n,", ",ry", ",ry1n") + "q")
+    .contains("w save and quit")
+  expect not player.session.has_quit()
+}
+
+test "saving from the question about quitting quits once the game is saved, and only then" {
+  Fs.files["taken"] = [1]
+  var player = idle_until(10)
+  _ = player.press(each("", "h", "d", "?") + "qw" + escape)
+  expect player.press("qw{clear_input}nowhere/a\r").contains("Can't save: no such file")
+  expect player.press("qw{clear_input}taken\rn").contains("wasn't saved")
+  expect not player.session.has_quit() and Fs.files["taken"] == [1]
+
+  (name, keys) = each(("islands-7.game", "\r"), ("taken", "{clear_input}taken\ry"))
+  _ = player.press("qw" + keys)
+  expect player.session.has_quit() and year_saved_in(name) == 10
+}
+
+test "a save that fails says why on a terminal that's too small for the map" {
+  expect Player(size: (50, 12)).press("qw{clear_input}\r").contains("needs a name")
+}
