@@ -63,3 +63,16 @@ pub fn key_line(keys: [(Str, Str)]) {
   tui.trim_row_end(edit runs)
   ui.styled_text(runs, wraps: false)
 }
+
+// Shows as many of the first `keys` as leave room for those that are `kept`.
+pub fn fitted_key_line(keys: [(Str, Str)], kept: [(Str, Str)]) {
+  ui.with_size(height: :fixed(1), (columns, _) => {
+    var count = keys.size
+    while count > 0 and line_width(keys[..count] + kept) > columns { count -= 1 }
+    key_line(keys[..count] + kept)
+  })
+}
+
+fn line_width(keys: [(Str, Str)]) -> Int {
+  keys.map(((key, action)) => "{key} {action}").join("  ").char_count()
+}

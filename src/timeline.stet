@@ -43,7 +43,7 @@ pub fn Timeline.toggle(edit self, work: Work) -> Toggled {
 
 pub fn Timeline.pass_turn(edit self) {
   @present.pass_turn()
-  @arrivals.push(Frozen.of(@present))
+  @arrivals.push(Frozen.of(copy @present))
   @moves.push([])
 }
 

@@ -9,7 +9,7 @@ import ./game { tongues_needed, understanding_needed }
 import ./help
 import ./lenses
 import ./map
-import ./panels { key_line }
+import ./panels { fitted_key_line, key_line }
 import ./saving
 import ./world { years_per_turn }
 
@@ -21,7 +21,7 @@ const least_columns = 60
 const least_rows = 20
 
 pub fn show(edit app: App) {
-  header(app)
+  ui.with_size(height: :fixed(1), (columns, _) => header(app, columns))
   match app.page {
     :map => ui.with_size((columns, rows) => map_page(edit app, columns, rows + 1))
     :history => history_page(edit app)
@@ -55,20 +55,23 @@ pub fn show(edit app: App) {
 
 fn history_page(edit app: App) {
   etymology.page(app)
-  key_line([("←→", "village"), ("↑↓", "scroll"), ("esc", "back")])
+  key_line([("←→", "village"), ("↑↓", "scroll"), (", .", "year"), ("esc", "back")])
   year_keys(edit app)
   if ui.is_pressed(:char('h')) { app.page = :map }
 }
 
 fn dictionary_page(edit app: App) {
   dictionary.page(edit app)
-  key_line([
-    ("←→", "village"),
-    ("↑↓", "word"),
-    ("enter", "show on the map"),
-    ("h", "history"),
-    ("esc", "back"),
-  ])
+  fitted_key_line(
+    [
+      ("←→", "village"),
+      ("↑↓", "word"),
+      ("enter", "show on the map"),
+      ("h", "history"),
+      (", .", "year"),
+    ],
+    kept: [("esc", "back")],
+  )
   year_keys(edit app)
   if ui.is_pressed(:enter) { (app.page, app.lens) = (:map, :word) }
   if ui.is_pressed(:char('h')) { app.page = :history }
@@ -97,22 +100,7 @@ fn map_page(edit app: App, columns: Int, rows: Int) {
     lenses.panel(app)
   })
 
-  choice = match app.lens {
-    :word => "word"
-    :tongues => "tongue"
-    :changes => "change"
-  }
-
-  key_line([
-    ("space", if app.is_running { "stop" } else { "run" }),
-    ("←→", "village"),
-    ("↑↓", choice),
-    ("tab", "view"),
-    ("h", "history"),
-    ("d", "words"),
-    ("?", "help"),
-    ("q", "quit"),
-  ])
+  map_key_line(app)
   map_keys(edit app)
   year_keys(edit app)
   if app.is_running and app.dialog is none and ui.every("turn", app.pace.turn_time) {
@@ -123,27 +111,62 @@ fn map_page(edit app: App, columns: Int, rows: Int) {
   if not app.notice.is_empty() and ui.after(app.notice, notice_time) { app.notice.clear() }
 }
 
-fn header(app: App) {
+// Where there's no room for everything, the measure that isn't the aim goes first, then the word
+// after the percentage, and then the clock.
+fn header(app: App, columns: Int) {
   game = app.game()
-  clock = if app.is_running { "▸".repeat(Int(app.pace) + 1) } else { "paused" }
   of_present = if app.is_in_past() { " of {app.timeline.present.world.year}" } else { "" }
-  understanding = "{game.survey.average()}% understood"
+  year = "Year {game.world.year}{of_present}"
+  clock = if app.is_running { "▸".repeat(Int(app.pace) + 1) } else { "paused" }
+  purse = "{game.coins} coins +{game.income()}"
+  percent = "{game.survey.average()}%"
   tongues = game.survey.tongues().size.with_noun("tongue", "tongues")
-  (progress, needed, other) = match game.aim {
-    :trade => (understanding, "{understanding_needed}%", tongues)
-    :babel => (tongues, "{tongues_needed}", understanding)
+  (progress, brief, needed, other) = match game.aim {
+    :trade => ("{percent} understood", percent, "{understanding_needed}%", tongues)
+    :babel => (tongues, tongues, "{tongues_needed}", "{percent} understood")
   }
 
-  ui.row(gap: 2, () => {
-    ui.label("Year {game.world.year}{of_present} {clock}", style: Style { bold: true })
-    ui.label("{game.coins} coins +{game.income()}", style: Style { color: :yellow })
+  forms = [
+    ("{year} {clock}", "{other}  ", "{progress} (aim {needed})"),
+    ("{year} {clock}", "", "{progress} (aim {needed})"),
+    ("{year} {clock}", "", "{brief} (aim {needed})"),
+    (year, "", "{brief} (aim {needed})"),
+  ]
+
+  (time, aside, score) = forms.first_where(((time, aside, score)) => {
+    "{time}  {purse}  {aside}{score}".char_count() <= columns
+  }) else forms[3]
+
+  ui.row(() => {
+    ui.label("{time}  ", style: Style { bold: true })
+    ui.label("{purse}  ", style: Style { color: :yellow })
     ui.spacer()
-    ui.label(other)
-    ui.label("{progress} (aim {needed})", style: Style {
+    ui.label(aside)
+    ui.label(score, style: Style {
       color: if game.aim.is_met(game.survey) { :green } else { :red },
       bold: true,
     })
   })
+}
+
+// The most useful keys come first.
+fn map_key_line(app: App) {
+  choice = match app.lens {
+    :word => "word"
+    :tongues => "tongue"
+    :changes => "change"
+  }
+
+  var keys: List<(Str, Str)> = [("space", if app.is_running { "stop" } else { "run" })]
+  if app.is_in_past() {
+    keys.extend([(", .", "year"), ("r", "play on"), ("esc", "present"), ("w", "save")])
+    keys.push(("←→", "village"))
+  } else {
+    keys.extend([("←→", "village"), (",", "past"), ("w", "save")])
+  }
+
+  keys.extend([("tab", "view"), ("↑↓", choice), ("h", "history"), ("d", "words")])
+  fitted_key_line(keys, kept: [("?", "help"), ("q", "quit")])
 }
 
 fn map_keys(edit app: App) {

@@ -705,3 +705,45 @@ test "saving from the question about quitting quits once the game is saved, and 
 test "a save that fails says why on a terminal that's too small for the map" {
   expect Player(size: (50, 12)).press("qw{clear_input}\r").contains("needs a name")
 }
+
+fn key_line_in(screen: Str) -> Text { screen.lines().last() else panic("the screen is empty") }
+
+test "at 60 by 20, the header of an earlier year is whole, and the key line has help and quit" {
+  var player = after_verdict()
+  player.session.resize((60, 20))
+  screen = player.press("<".repeat(7))
+  expect header_in(screen) == "Year 300 of 1000 paused 338 coins +4 59% (aim 70%)"
+  expect key_line_in(screen) == "space run  , . year  r play on  esc present  ? help  q quit"
+}
+
+test "at any width, the header and the key line keep what they must, also late in a long game" {
+  set_time_limit(120s)
+  var player = Player(each(Aim.all))
+  for _ in 0..2020 { player.app.timeline.pass_turn() }
+  for keys in ["", ",", " \t\t", "<".repeat(91), "<".repeat(10), escape] {
+    _ = player.press(keys)
+    game = copy player.app.game()
+    of_present = if player.app.is_in_past() { " of 10100" } else { "" }
+    for columns in 60..=100 {
+      player.session.resize((columns, 20))
+      screen = player.press()
+      top = header_in(screen)
+      expect top.starts_with("Year {game.world.year}{of_present} ") and not top.contains("…")
+      expect top.contains(" {game.coins} coins +{game.income()} ")
+      expect match game.aim {
+        :trade => top.replace(" understood", "").ends_with(" {game.survey.average()}% (aim 70%)")
+        :babel =>
+          top.replace("tongues", "tongue").ends_with(" {game.survey.tongues().size} tongue (aim 8)")
+      }
+
+      expect key_line_in(screen).ends_with("  ? help  q quit")
+    }
+  }
+}
+
+test "the key line points to looking back and saving, and has every key where there's room" {
+  expect key_line_in(Player(size: (each(60, 80), 20)).press()).contains(", past  w save")
+  expect key_line_in(Player(size: (100, 20)).press())
+    == "space run  ←→ village  , past  w save  tab view  ↑↓ word  h history  d words  ? help  q quit"
+  expect key_line_in(Player(size: (60, 20)).press(each("h", "d"))).ends_with("  esc back")
+}
