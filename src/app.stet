@@ -6,6 +6,9 @@ import ./turn { is_turn }
 import ./vocabulary { Meaning, word_count }
 import ./world { Work, years_per_turn }
 
+// How far a long step back or forward goes.
+pub const years_per_leap = 100
+
 pub table Pace | turn_time: Duration {
   slow         | 2s
   steady       | 1s

@@ -1,6 +1,7 @@
 // The page that explains the game.
 import extra/term_ui as ui
 import extra/tui { Style }
+import ./app { years_per_leap }
 import ./drift { catching_years }
 import ./tongues { same_tongue }
 import ./world { years_per_turn }
@@ -23,6 +24,12 @@ const topics: List<(Text, Text)> = [
   ("tab ↑ ↓", "Show a word, the tongues or a sound change on the map, and choose which."),
   ("h d", "Read the word's whole history, or the dictionary."),
   (
+    ", . < >",
+    "Go {years_per_turn} years back or forward, or {years_per_leap}. In the past, space and n pass through what happened, and esc on the map returns to the present.",
+  ),
+  ("r", "Play on from the earlier year that's shown. The later years are lost."),
+  ("w q", "Save the whole game, or quit. To go on with a saved game, start with --load FILE."),
+  (
     "Changes",
     "A change alters every matching word that a village has. For {catching_years} years after that it shows orange, and visitors can catch it, on foot within an island or by an open ferry.",
   ),
@@ -44,8 +51,8 @@ const topics: List<(Text, Text)> = [
   ),
 ]
 
-pub fn page() {
-  ui.panel("How to play", height: :fill, padding: (1, 0), () => {
+pub fn page(seed: Int) {
+  ui.panel("How to play (this game's seed is {seed})", height: :fill, padding: (1, 0), () => {
     ui.scroll_list("help", topics.size, index => ui.row(() => {
       (heading, explanation) = topics[index]
       ui.label(heading, style: Style { color: :cyan, bold: true }, width: :fixed(13))

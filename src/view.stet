@@ -1,7 +1,7 @@
 // What the screen shows, and what each key does.
 import extra/term_ui as ui
 import extra/tui { Style }
-import ./app { App }
+import ./app { App, years_per_leap }
 import ./dialogs
 import ./dictionary
 import ./etymology
@@ -14,7 +14,6 @@ import ./saving
 import ./world { years_per_turn }
 
 const notice_time = 3s
-const years_per_leap = 100
 
 // Below this, the villages would cover each other.
 const least_columns = 60
@@ -79,7 +78,7 @@ fn dictionary_page(edit app: App) {
 }
 
 fn help_page(edit app: App) {
-  help.page()
+  help.page(app.timeline.beginning.seed)
   key_line([("↑↓", "scroll"), ("esc", "back")])
   if ui.is_pressed(:char('?')) { app.page = :map }
 }

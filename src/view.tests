@@ -747,3 +747,8 @@ test "the key line points to looking back and saving, and has every key where th
     == "space run  ←→ village  , past  w save  tab view  ↑↓ word  h history  d words  ? help  q quit"
   expect key_line_in(Player(size: (60, 20)).press(each("h", "d"))).ends_with("  esc back")
 }
+
+test "the help teaches looking back, playing on and saving, and gives the seed" {
+  screen = idle_until(0).press("?")
+  expect screen.contains(each("seed is 7", ", . < >", "Play on from", "Save the whole game"))
+}
