@@ -10,6 +10,7 @@ import ./timeline { Beginning, Timeline }
 import ./vocabulary { Entry, Meaning, Vocabulary, parse_spelling, word_count }
 
 const cell_width = 19
+const meaning_width = 8
 
 pub type Setup {
   seed: Int,
@@ -99,15 +100,28 @@ fn word_grid(edit setup: Setup) {
     columns = (width / cell_width).clamp(1, word_count)
     setup.meaning = ui.grid("words", word_count, setup.meaning, columns, gap: 0, meaning => {
       entry = setup.words[meaning]
-      ui.styled_text(
-        [
-          tui.Run { text: entry.meaning.pad_start(8), style: Style { dim: true } },
-          tui.Run { text: " {written(entry.spelling)}" },
-        ],
-        wraps: false,
-      )
+      ui.with_size(height: :fixed(1), (room, _) => word_cell(entry, room))
     })
   })
+}
+
+fn word_cell(entry: Entry, width: Int) {
+  ui.styled_text(
+    [
+      tui.Run { text: fitted_meaning(entry, width), style: Style { dim: true } },
+      tui.Run { text: " {written(entry.spelling)}" },
+    ],
+    wraps: false,
+  )
+}
+
+// The meaning gives way to the word, and to a space before the next cell. A word that can't be
+// whole even so leaves the meaning its usual width.
+fn fitted_meaning(entry: Entry, width: Int) -> Text {
+  spare = width - entry.spelling.size - 1
+  room = if spare < 1 { meaning_width } else { max(spare - 1, 1) }
+  meaning = tui.truncate(entry.meaning, room)
+  " ".repeat(max(min(room, meaning_width) - tui.display_width(meaning), 0)) + meaning
 }
 
 fn respelling_dialog(edit setup: Setup) {

@@ -106,3 +106,29 @@ test "a supplied word counts as respelled only once it differs from the file's" 
   _ = sitting.press(keys + "q")
   expect sitting.session.has_quit() == is_same
 }
+
+fn first_screen(word_file: Str, size: (Int, Int) = (80, 24)) -> Text {
+  supplied = vocabulary.parse(word_file) catch bad { panic("{bad.mistake}") }
+  Sitting { setup: Setup.new(supplied, 1), session: ui.Session.new(size) }.press("")
+}
+
+test "a long meaning is shortened, so that its word is whole" {
+  expect first_screen("the feeling of coming home = aqua").contains("│the feeling… aqua")
+}
+
+// A cell has only 18 columns at 80 by 24, beside the scroll bar.
+test "a word of up to 16 letters is whole in any cell, whatever its meaning" {
+  meaning = each("a", "stranger", "the feeling of coming home", "故郷に帰ってきたときの気持ち")
+  size = each((60, 20), (80, 24), (99, 50))
+  for length in 1..=16 {
+    words = "bcdfg".char_list().map(letter => "{letter}".repeat(length))
+    lines = List.filled_by(words.size, at => "{meaning}{at} = {words[at]}")
+    screen = first_screen(lines.join("\n"), size)
+    expect words.all(word => screen.contains(" {word}"))
+  }
+}
+
+test "a word that's too long for its cell leaves room for some of its meaning" {
+  expect first_screen("the feeling of coming home = {"aqua".repeat(9)}")
+    .contains("the fee… aquaaqua")
+}
