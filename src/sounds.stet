@@ -145,6 +145,19 @@ pub proof fn no_word_wears_away(change: Change, word: Spelling) {
   claim change.applied(word).size > 0
 }
 
+pub proof fn other_words_are_spared(change: Change, word: Spelling) {
+  claim if not change.fits(word) { change.applied(word) == word }
+
+  if not change.fits(word) { sounds_are_spared(change, word, word.size) }
+}
+
+proof fn sounds_are_spared(change: Change, word: Spelling, count: Int) {
+  require not change.fits(word) and 0 <= count <= word.size
+  claim change.shifted(word, count) == word[..count]
+
+  if count > 0 { sounds_are_spared(change, word, count - 1) }
+}
+
 // Every sound is judged by the word as it was, so a change never feeds on its own results.
 pub fn Change.apply(self, word: Spelling) -> Spelling {
   claim result == @applied(word)

@@ -34,6 +34,8 @@ pub fn Word.history(self) -> List<Step> {
 
   var steps = List<Step>(), rest = @trail
   while rest is :after(earlier, step) {
+    invariant @steps() == rest.steps() + steps.reversed()
+
     steps.push(step)
     rest = earlier
   }
@@ -63,6 +65,7 @@ pub spec fn Word.has_undergone(self, before: Word, habit: Habit, site: Site, yea
     and @spelling == habit.change.applied(before.spelling)
     and @steps()
       == if habit.change.fits(before.spelling) { before.steps() + [step] } else { before.steps() }
+    and (habit.change.fits(before.spelling) or self == before)
 }
 
 pub fn Word.undergo(edit self, habit: Habit, site: Site, year: Int) {

@@ -210,6 +210,7 @@ fn take_up(edit speech: Speech, habit: Habit, site: Site, year: Int) {
   }
 
   for edit word in speech {
+    proof sounds.other_words_are_spared(habit.change, word.spelling)
     if habit.change.matches(word.spelling) {
       word.edit_value(own => own.undergo(habit, site, year))
     }
