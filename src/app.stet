@@ -57,6 +57,8 @@ pub fn App.wave_shown(self) -> Size { min(@wave, max(@game().world.waves.size - 
 
 // Shows an earlier or a later year, from year 0 to the present, and stops the clock.
 pub fn App.move_year(edit self, years: Int) {
+  claim identical(@timeline, old @timeline)
+
   @turns_back = (@turns_back - years / years_per_turn).clamp(0, @timeline.present_turn())
   (@is_running, @notice) = (false, "")
 }
@@ -118,7 +120,11 @@ pub fn App.change_pace(edit self, step: Int) {
 
 // In the past, this only goes on to what happened next.
 pub fn App.pass_turn(edit self) {
-  claim (old self).is_in_past() or is_turn(old @timeline.present.world, @timeline.present.world)
+  claim if (old self).is_in_past() {
+    identical(@timeline, old @timeline) and @dialog == old @dialog
+  } else {
+    is_turn(old @timeline.present.world, @timeline.present.world)
+  }
 
   if @is_in_past() {
     @turns_back -= 1
@@ -131,6 +137,8 @@ pub fn App.pass_turn(edit self) {
 }
 
 pub fn App.toggle(edit self, work: Work) {
+  claim if (old self).is_in_past() { identical(@timeline, old @timeline) }
+
   if @is_in_past() {
     @notice = "This is the past. Press r to play on from here."
     return

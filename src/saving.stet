@@ -43,6 +43,9 @@ fn is_last_file(app: App, name: Str) -> Bool {
 
 // Either way of writing leaves an earlier file whole until the new one is.
 fn save(edit app: App, request: Request, may_replace: Bool) {
+  claim never uses files except [io.save, io.save_new]
+  claim if not may_replace { io.save never called }
+
   if request.name.is_empty() {
     return report(edit app, "Can't save: the file needs a name.")
   }
