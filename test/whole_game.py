@@ -1,30 +1,35 @@
 #!/usr/bin/env python3
-# Plays the built program to its verdict on a pseudo-terminal, with the player's own words.
+# Plays the built program to its verdict on a pseudo-terminal, with the player's own words, and
+# saves and loads a long game.
 import fcntl, os, pty, re, select, struct, subprocess, termios
 
 
-def play(words, moves):
+def run(arguments, moves, last_keys):
     """Each move is some keys, and a text that they bring to the screen."""
-    with open("words.txt", "w", encoding="utf-8") as file:
-        file.write(words)
-
     ours, theirs = pty.openpty()
     fcntl.ioctl(ours, termios.TIOCSWINSZ, struct.pack("HHHH", 24, 80, 0, 0))
-    command = [os.environ["PROGRAM"], "--seed", "1", "--words", "words.txt"]
+    command = [os.environ["PROGRAM"], *arguments]
     environment = {**os.environ, "TERM": "xterm-256color"}
     game = subprocess.Popen(command, stdin=theirs, stdout=theirs, env=environment)
     try:
-        for keys, text in [("", "set sail"), *moves, ("q", "Leave the islands?")]:
+        for keys, text in moves:
             os.write(ours, keys.encode())
             drawn = b""
             while text.encode() not in re.sub(rb"\x1b\[[0-9;?]*[a-zA-Z]", b"", drawn):
                 assert select.select([ours], [], [], 60)[0], f"it didn't show {text}"
                 drawn += os.read(ours, 1 << 16)
 
-        os.write(ours, b"y")
+        os.write(ours, last_keys.encode())
         assert game.wait(10) == 0
     finally:
         game.kill()
+
+
+def play(words, moves, ending=[("q", "Leave the islands?")], last_keys="y"):
+    with open("words.txt", "w", encoding="utf-8") as file:
+        file.write(words)
+
+    run(["--seed", "1", "--words", "words.txt"], [("", "set sail"), *moves, *ending], last_keys)
 
 
 play("water = aqua\n", [
@@ -47,3 +52,18 @@ play("".join(f"thing {n} = {'ʻĀpēkīōtū' * (20 + n)}\n" for n in range(100)
     ("n" * 200, "A thousand years have passed"),
     ("\rd", "'āpēkīōtū"),
 ])
+
+# A game of 5,000 years is saved under an absolute name, and every year of it is looked at once it's
+# loaded. It's as it was saved, so q quits at once.
+name = os.path.abspath("long.game")
+play("water = aqua\n", [
+    ("\rm" + "n" * 200, "A thousand years have passed"),
+    ("\r" + "n" * 800 + "<w\x15" + name + "\r", "Saved as"),
+], ending=[], last_keys="q")
+os.remove("words.txt")
+run(["--load", name], [
+    ("", "Year 5000 paused"),
+    ("," * 1000 + "r", "The years from 0 to 5000 will be lost"),
+    ("nh", "“water” is aqua in Alder"),
+], "q")
+os.remove(name)
