@@ -34,9 +34,11 @@ pub fn pass_turn(edit world: World, survey: Survey, edit rng: Rng) {
 
   world.begin_turn()
   for host in Site.all {
+    // After any number of visits, the world is one that a whole turn could have left.
     invariant is_turn(old world, world)
 
     for guest in Site.all {
+      // Each visit needs that, and keeps it so.
       invariant is_turn(old world, world)
 
       if world.are_in_contact(host, guest) {
