@@ -33,7 +33,10 @@ Words may have the long vowels ā, ē, ī, ō and ū, and ’, ‘, ʻ and ʼ ar
 | `s` | Found or close its school, which keeps it from copying others |
 | Tab, ↑ ↓ | Show a word, the tongues or a sound change on the map, and choose which |
 | `h`, `d` | Read the word's whole history, or the dictionary |
-| `?`, `q` | Help, and quit |
+| `,` `.` `<` `>` | Go five years back or forward, or a hundred. Esc on the map returns to the present |
+| `r` | Play on from the earlier year that's shown, and lose the later ones |
+| `w` | Save the whole game |
+| `?`, `q` | Help, which gives the game's seed, and quit |
 
 In the year 1000, you win at **trade** if the villages understand 70% of each other's speech on
 average, or at **Babel** if there are eight tongues. You may then play on.
@@ -41,12 +44,22 @@ average, or at **Babel** if there are eight tongues. You may then play on.
 Two changes can read alike and yet have begun separately. The second to begin has "(2)" after it, the
 third "(3)", and so on.
 
+An earlier year is shown as it arrived, before your moves in it. Space and `n` then pass through what
+happened, as far as the present. A saved game has all of its past, and needs no file of words:
+
+    tmp/main --load islands-7.game
+
+A file's name is taken as you type it, from the folder where you started the game, so `~` isn't your
+home folder.
+
 ## Limits
 
 - Long words are cut short on the map and in the dictionary. A word's history has it whole.
 - Understanding goes by the first twelve sounds of each word.
 - The aims are tuned for invented words, so your own can make them easier or harder.
-- A game isn't saved.
+- Loading plays the game again from its moves, which takes about a second for 5,000 years. Every year is
+  kept in memory, about 25 MB for those. With a hundred words of over 1,200 letters, that's 11 seconds
+  and 400 MB. A step back or forward takes about a millisecond either way.
 
 ## What's proved
 
@@ -87,6 +100,22 @@ third "(3)", and so on.
 - Opening something takes exactly its price, nothing is taken for closing or for a refusal, and coins
   never fall below zero.
 
+**Looking back, playing on and saving**
+- Every earlier year is the game that playing the kept moves of the years before it gives, and the
+  present is that with its own moves too. So the rules above hold in each of them.
+- Two games with the same beginning and the same kept moves are the same in every year, whether they
+  were played straight through, taken back or loaded. The beginning is the words, the aim and the state
+  of the dice that the seed led to.
+- A move is kept, with its year, just if it isn't refused.
+- Going to another year, passing through the past, or trying to open or close something there alters no
+  year and no move. Passing through the past brings no verdict.
+- Playing on from an earlier year makes the present that year as it arrived, and keeps just the moves of
+  the years before it.
+- A game that's played again from a beginning and a list of moves, as loading does, has just those.
+  That a file gives back the ones that were saved, and is accepted, is only tested.
+- A save writes only by the library's two calls that put a whole file in place at once, and by the one
+  that can replace a file only when it's told that it may. When it's told so is only tested.
+
 The proofs stop at the game's state, short of the keys and the screen, so it's only tested that a key
 makes the right move and no other. They say what a turn may do, and not that anything happens in it.
 
@@ -104,6 +133,10 @@ makes the right move and no other. They say what a turn may do, and not that any
   markets, schools and understanding do to that.
 - How understanding and tongues are measured, the verdict, and that with invented words each aim can
   be won, but seldom by doing nothing.
+- Which year is on the screen after each key, the questions before playing on, replacing a file or
+  quitting, and that the header and the key line fit.
+- That a saved game loads as it was, that a file is refused if it's cut short, has a flipped bit or has
+  words that no player could bring, and that a full disk or a power cut leaves the earlier file whole.
 - That a seed repeats a game, and that four games with no long vowel go as they did before there were
   any.
 
