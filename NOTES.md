@@ -1,7 +1,11 @@
 # Notes
 
 ## Open questions
-None.
+- Should `u` reach a move once years have passed since it? For now it doesn't: it takes back only the
+  moves of the present year. For the game to be as if an older move had never been made (rule 16), the
+  years since would have to be played again, which would alter words, changes and earlier years with no
+  time passing, against rules 8, 9 and 11. Going back and pressing `r` still drops such a move. While
+  the clock runs, this leaves only the rest of the turn in which to press `u`.
 
 ## Rules that must always hold
 1. Every village begins with the same hundred words, and those that I supply are among them.
@@ -28,6 +32,9 @@ None.
 13. These rules hold in every year that I can see, and in a loaded game, whatever the file held.
 14. A failed or interrupted save leaves an earlier file whole.
 15. Ctrl-C and Ctrl-Z work on every screen.
+16. After I take back a move, the game is just as if I'd never made it, also when it's saved and loaded.
+17. A file that was saved before moves could be taken back loads as the game that it was.
+18. The game may write to whatever file I name when I save, and to no other of mine.
 
 ## Other rules that a player would notice
 - The map is the same in every game. Ferries can run on ten crossings, and five are open at the start.
@@ -39,7 +46,11 @@ None.
   and at the present, stop the clock, and keep the chosen village, word and view. In a year before the
   chosen change began, the newest change stands in for it.
 - In an earlier year, `n` and Space pass through what happened. However the present is reached, the
-  clock stops there. Keys that open or close something only say that this is the past.
+  clock stops there. `u` and the keys that open or close something only say that this is the past.
+- On the map, `u` takes back the latest move of the present year, also in a loaded game. A refused move
+  doesn't count. It asks nothing, keeps the year and the chosen village, word and view, and stops the
+  clock, even if there's no move to take back. The news names what was taken back, or says why not.
+- The notice after a move points to `u` if the line has room for all of that, and until the year passes.
 - Playing on from an earlier year asks first, and leaves the game paused. The later years and the moves
   from that year on leave no trace, also in the numbers of changes.
 - Saving offers the file last saved or loaded, or else `islands-7.game` for seed 7, and asks before
@@ -50,7 +61,8 @@ None.
 - `q` quits at once if the game has just the years and moves that were last saved or loaded. Otherwise
   it asks, and offers to save and quit.
 - Down to 60 by 20, the header keeps the year, coins, income, progress and aim whole, and the map's key
-  line keeps help and quit. Other things make way, so at 80 columns only the help names `h` and `d`.
+  line keeps help and quit. Other things make way. Where the key line has no room for `h` and `d`, as at
+  80 columns, the border just above it names them.
 - The first screen shortens a meaning as far as it takes to show the word whole. A word that's too long
   even then is cut short, after eight columns of its meaning.
 - The first screen asks before quitting if any word differs from what it began with. Then `y` quits,
@@ -73,7 +85,8 @@ None.
   understand 60% of each other speak one tongue, and so does a chain of them.
 - Long words are cut short on the map and in the dictionary, and the aims are tuned for invented words.
 - The player starts with 60 coins. A ferry costs 20, a market 50 plus 50 for each that's open, and a
-  school 30 plus 5 for each that's open. There's no upkeep, and closing gives no refund.
+  school 30 plus 5 for each that's open. There's no upkeep, and closing gives no refund. Taking back an
+  opening returns what was paid, and taking back a closing costs nothing.
 - A turn brings 1 coin, and for each ferry its traffic (1, plus 1 for a market at each end) times the
   understanding between its ends.
 - A line of the words file is `meaning = word`, or a word that means itself. Blank lines and those
