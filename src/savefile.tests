@@ -78,3 +78,20 @@ test "whatever is under a true checksum, a file is refused or is a game by the r
   expect timeline.present.coins >= 0 and timeline.present.world.year == 5 * timeline.present_turn()
   expect timeline.beginning.words.all(entry => entry.spelling.all(vocabulary.is_letter))
 }
+
+// The program wrote this before moves could be taken back, with --seed 7 and the word "man = tāne".
+// The numbers below are from its screen.
+const old_file: [u8] = embed "before_taking_back.game"
+
+test "a file from before moves could be taken back loads as the game that it was" {
+  var timeline = decode(old_file)
+  expect timeline.present.world.year == 200 and timeline.present.coins == 133
+  expect timeline.present.survey.average() == 61 and timeline.game_in(20).coins == 133
+  expect timeline.moves[0] == [:school(:alder), :school(:alder)]
+  expect timeline.moves[20] == [:market(:dune), :ferry(:dune_eddy)]
+  expect timeline.moves[40] == [:ferry(:dune_eddy), :school(:dune), :market(:dune)]
+
+  while timeline.present.world.year < 1000 { timeline.pass_turn() }
+  game = timeline.present
+  expect (game.world.waves.size, game.coins, game.survey.average()) == (129, 748, 29)
+}
