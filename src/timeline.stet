@@ -94,6 +94,16 @@ pub fn Timeline.toggle(edit self, work: Work) -> Toggled {
   toggled
 }
 
+// Forgets the present year's latest move, and returns it. An earlier year's can't be taken back,
+// since the years that followed depend on it.
+pub fn Timeline.take_back(edit self) -> Work? {
+  turn = @present_turn()
+  latest = try @moves[turn].pop()
+  @present = @arrivals[turn].value
+  for work in @moves[turn] { _ = @present.toggle(work) }
+  latest
+}
+
 pub fn Timeline.pass_turn(edit self) {
   claim @moves == old @moves + [[]] and is_turn(old @present.world, @present.world)
 

@@ -24,19 +24,35 @@ test "a move is kept with its year, unless it's refused" {
   expect timeline.moves == [[:market(:dune)], [], [:market(:dune)]]
 }
 
-type Action = toggle(Work) | wait(turns: u8) | go_back(turns: u8)
+test "a move is taken back at the price that was paid, but not once its year has passed" {
+  var timeline = begun(7)
+  expect timeline.take_back() is none and timeline.toggle(:school(:dune)) == :opened
+  for _ in 0..40 { timeline.pass_turn() }
+  arrived = described(timeline.present)
+  expect timeline.take_back() is none and described(timeline.present) == arrived
+
+  coins = timeline.present.coins
+  expect timeline.toggle(:school(:eddy)) == :opened and timeline.toggle(:school(:dune)) == :closed
+  expect timeline.take_back() == :school(:dune) and timeline.present.coins == coins - 35
+  expect timeline.take_back() == :school(:eddy) and described(timeline.present) == arrived
+  expect timeline.take_back() is none and timeline.moves[0] == [:school(:dune)]
+}
+
+type Action = toggle(Work) | take_back | wait(turns: u8) | go_back(turns: u8)
 
 // The model is a list of the moves that were kept, which it plays straight through on a plain game.
-test "after any moves and any going back, a game is the one that its kept moves give" (
+test "after any moves, taking back and going back, a game is the one that its kept moves give" (
   actions: List<Action>,
 ) {
   set_time_limit(120s)
-  var timeline = begun(7), kept = List<(Int, Work)>(), now = 0
+  var timeline = begun(7), kept = List<(Int, Work, Toggled)>(), now = 0
   for action in actions.first_items(12) {
     match action {
-      :toggle(work) => {
-        _ = timeline.toggle(work)
-        kept.push((now, work))
+      :toggle(work) => kept.push((now, work, timeline.toggle(work)))
+      :take_back => {
+        _ = timeline.take_back()
+        latest = kept.find_last_where(((turn, _, toggled)) => turn == now and toggled != :too_dear)
+        if latest is some(at) { kept.truncate(at) }
       }
       :wait(turns) => for _ in 0..turns % 8 {
         timeline.pass_turn()
@@ -45,7 +61,7 @@ test "after any moves and any going back, a game is the one that its kept moves 
       :go_back(turns) => if now > 0 {
         now -= 1 + Int(turns) % now
         timeline.go_back_to(now)
-        kept.retain(((turn, _)) => turn < now)
+        kept.retain(((turn, _, _)) => turn < now)
       }
     }
   }
@@ -54,8 +70,8 @@ test "after any moves and any going back, a game is the one that its kept moves 
   for turn in 0..=now {
     if turn > 0 { plain.pass_turn() }
     if turn < now { expect described(timeline.game_in(turn)) == described(plain) }
-    for (made_in, work) in kept {
-      if made_in == turn { _ = plain.toggle(work) }
+    for (made_in, work, toggled) in kept {
+      if made_in == turn { expect plain.toggle(work) == toggled }
     }
   }
 
