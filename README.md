@@ -31,6 +31,7 @@ Words may have the long vowels ā, ē, ī, ō and ū, and ’, ‘, ʻ and ʼ ar
 | `1` to `4` | Open or close one of its ferries, which carry habits and words, and earn coins |
 | `m` | Found or close its market, which brings more visitors |
 | `s` | Found or close its school, which keeps it from copying others |
+| `u` | Take back your latest move of this year, and then the one before it |
 | Tab, ↑ ↓ | Show a word, the tongues or a sound change on the map, and choose which |
 | `h`, `d` | Read the word's whole history, or the dictionary |
 | `,` `.` `<` `>` | Go five years back or forward, or a hundred. Esc on the map returns to the present |
@@ -40,6 +41,10 @@ Words may have the long vowels ā, ē, ī, ō and ū, and ’, ‘, ʻ and ʼ ar
 
 In the year 1000, you win at **trade** if the villages understand 70% of each other's speech on
 average, or at **Babel** if there are eight tongues. You may then play on.
+
+Taking back a move refunds what you paid, or opens again for nothing what you closed. Closing something
+by its own key gives no refund. Once a turn has passed, a move has shaped the words, so `u` no longer
+reaches it: go back to its year and play on from there.
 
 Two changes can read alike and yet have begun separately. The second to begin has "(2)" after it, the
 third "(3)", and so on.

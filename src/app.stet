@@ -9,6 +9,8 @@ import ./world { Work, years_per_turn }
 // How far a long step back or forward goes.
 pub const years_per_leap = 100
 
+const past_notice = "This is the past. Press r to play on from here."
+
 pub table Pace | turn_time: Duration {
   slow         | 2s
   steady       | 1s
@@ -140,19 +142,39 @@ pub fn App.toggle(edit self, work: Work) {
   claim if (old self).is_in_past() { identical(@timeline, old @timeline) }
 
   if @is_in_past() {
-    @notice = "This is the past. Press r to play on from here."
+    @notice = past_notice
     return
   }
 
-  name = match work {
-    :ferry(lane) => "ferry between {lane.west.title} and {lane.east.title}"
-    :market(site) => "market in {site.title}"
-    :school(site) => "school in {site.title}"
-  }
-
+  name = name_of(work)
   @notice = match @timeline.toggle(work) {
     :opened => "The {name} is open."
     :closed => "The {name} has closed."
     :too_dear => "A {name} costs {@game().price(work)} coins, and you have {@game().coins}."
+  }
+}
+
+pub fn App.take_back(edit self) {
+  if @is_in_past() {
+    @notice = past_notice
+    return
+  }
+
+  @is_running = false
+  @notice = match @timeline.take_back() {
+    some(work) if @game().world.has(work) => "Took back: the {name_of(work)}. It's open now."
+    some(work) => "Took back: the {name_of(work)}."
+    none => match @timeline.moves.find_last_where(works => not works.is_empty()) {
+      some(turn) => "Too late to take back your move in {turn * years_per_turn}: years have passed."
+      none => "There's nothing to take back."
+    }
+  }
+}
+
+fn name_of(work: Work) -> Text {
+  match work {
+    :ferry(lane) => "ferry between {lane.west.title} and {lane.east.title}"
+    :market(site) => "market in {site.title}"
+    :school(site) => "school in {site.title}"
   }
 }

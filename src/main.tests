@@ -178,6 +178,18 @@ test "a loaded game quits at once, and saves over its own file without asking" {
   expect Fs.files["old.game"] == saved_in(15)
 }
 
+test "a move that's taken back leaves a game saved, and one that was saved can be taken back" {
+  run_as_written()
+  keys = "\r" + "n".repeat(10) + "\x1b[C".repeat(3) + "mw\r"
+  expect played(["--seed", "7"], [keys, "su", "q"]).0 == 0
+
+  screen = loaded("u")
+  expect screen.contains("Year 50 paused  111 coins +5") and not screen.contains("Dune $")
+  expect loaded("uq").contains("The game isn't saved.")
+  expect played(["--load", "islands-7.game"], ["uw\r", "q"]).0 == 0
+  expect Fs.files["islands-7.game"] == saved_in(50)
+}
+
 test "after a save has failed, quitting still asks" {
   run_as_written()
   save_babel()

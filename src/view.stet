@@ -178,6 +178,7 @@ fn map_keys(edit app: App) {
 
   if ui.is_pressed(:char('m')) { app.toggle(:market(app.site)) }
   if ui.is_pressed(:char('s')) { app.toggle(:school(app.site)) }
+  if ui.is_pressed(:char('u')) { app.take_back() }
   if ui.is_pressed(:char(' ')) { app.is_running = not app.is_running }
   if ui.is_pressed(:char('n')) { app.pass_turn() }
   if ui.is_pressed(:char('r')) and app.is_in_past() { app.dialog = :playing_on }
