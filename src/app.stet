@@ -9,7 +9,7 @@ import ./world { Work, years_per_turn }
 // How far a long step back or forward goes.
 pub const years_per_leap = 100
 
-const past_notice = "This is the past. Press r to play on from here."
+const past_notice = Notice { text: "This is the past. Press r to play on from here." }
 
 pub table Pace | turn_time: Duration {
   slow         | 2s
@@ -28,6 +28,9 @@ pub data Request { name: Text, then_quits: Bool }
 // The file that was last saved or loaded, and the moves that it has for each year.
 pub data LastSave { name: Text, moves: List<Moves> }
 
+// The answer to the player's last key. Its hint is left out where there's no room.
+pub data Notice { text: Text = "", hint: Text = "" }
+
 // What the map says about each village.
 pub type Lens = word | tongues | changes
 
@@ -44,8 +47,7 @@ pub data App {
   wave: Size = 0,
   pace: Pace = :steady,
   is_running: Bool = false,
-  // The answer to the player's last move.
-  notice: Text = "",
+  notice: Notice = Notice {},
   last_save: LastSave? = none,
 }
 
@@ -62,7 +64,7 @@ pub fn App.move_year(edit self, years: Int) {
   claim identical(@timeline, old @timeline)
 
   @turns_back = (@turns_back - years / years_per_turn).clamp(0, @timeline.present_turn())
-  (@is_running, @notice) = (false, "")
+  (@is_running, @notice) = (false, Notice {})
 }
 
 pub fn App.return_to_present(edit self) {
@@ -75,7 +77,7 @@ pub fn App.play_on(edit self) {
 
   @wave = @wave_shown()
   @timeline.go_back_to(@timeline.present_turn() - @turns_back)
-  (@turns_back, @is_running, @notice) = (0, false, "")
+  (@turns_back, @is_running, @notice) = (0, false, Notice {})
 }
 
 pub fn App.ask_to_save(edit self, then_quits: Bool = false) {
@@ -130,11 +132,12 @@ pub fn App.pass_turn(edit self) {
 
   if @is_in_past() {
     @turns_back -= 1
-    (@is_running, @notice) = (@is_running and @is_in_past(), "")
+    (@is_running, @notice) = (@is_running and @is_in_past(), Notice {})
     return
   }
 
   @timeline.pass_turn()
+  @notice.hint.clear()  // It's now too late to take the move back.
   if @game().world.year == judgment_year { (@dialog, @is_running) = (:verdict, false) }
 }
 
@@ -146,11 +149,13 @@ pub fn App.toggle(edit self, work: Work) {
     return
   }
 
-  name = name_of(work)
+  (name, hint) = (name_of(work), "Press u to take it back.")
   @notice = match @timeline.toggle(work) {
-    :opened => "The {name} is open."
-    :closed => "The {name} has closed."
-    :too_dear => "A {name} costs {@game().price(work)} coins, and you have {@game().coins}."
+    :opened => Notice { text: "The {name} is open.", hint }
+    :closed => Notice { text: "The {name} has closed.", hint }
+    :too_dear => Notice {
+      text: "A {name} costs {@game().price(work)} coins, and you have {@game().coins}.",
+    }
   }
 }
 
@@ -161,7 +166,7 @@ pub fn App.take_back(edit self) {
   }
 
   @is_running = false
-  @notice = match @timeline.take_back() {
+  text = match @timeline.take_back() {
     some(work) if @game().world.has(work) => "Took back: the {name_of(work)}. It's open now."
     some(work) => "Took back: the {name_of(work)}."
     none => match @timeline.moves.find_last_where(works => not works.is_empty()) {
@@ -169,6 +174,8 @@ pub fn App.take_back(edit self) {
       none => "There's nothing to take back."
     }
   }
+
+  @notice = Notice { text }
 }
 
 fn name_of(work: Work) -> Text {

@@ -44,8 +44,13 @@ fn work_row(app: App, key: Str, title: Str, work: Work, note: Str = "") {
 }
 
 // The answer to the player's last move, or else the newest sound change.
-pub fn news(app: App) {
-  if not app.notice.is_empty() { return ui.label(app.notice, style: Style { color: :yellow }) }
+pub fn news(app: App, columns: Int) {
+  if not app.notice.text.is_empty() {
+    hinted = "{app.notice.text} {app.notice.hint}"
+    line = if tui.display_width(hinted) <= columns { hinted } else { app.notice.text }
+    return ui.label(line, style: Style { color: :yellow })
+  }
+
   wave = app.game().world.waves.last()
     else return ui.label("The settlers have landed. Space starts and stops the years.")
 

@@ -2,7 +2,7 @@
 import io
 import system
 import extra/term_ui as ui
-import ./app { App, Request }
+import ./app { App, Notice, Request }
 import ./dialogs { is_declined }
 import ./panels { key_line }
 import ./savefile
@@ -68,4 +68,6 @@ fn save(edit app: App, request: Request, may_replace: Bool) {
 }
 
 // Closes the dialog. Only the map shows a notice.
-fn report(edit app: App, notice: Str) { (app.dialog, app.page, app.notice) = (none, :map, notice) }
+fn report(edit app: App, text: Str) {
+  (app.dialog, app.page, app.notice) = (none, :map, Notice { text })
+}

@@ -1,7 +1,7 @@
 // What the screen shows, and what each key does.
 import extra/term_ui as ui
 import extra/tui { Style }
-import ./app { App, years_per_leap }
+import ./app { App, Notice, years_per_leap }
 import ./dialogs
 import ./dictionary
 import ./etymology
@@ -88,12 +88,12 @@ fn map_page(edit app: App, columns: Int, rows: Int) {
   if columns < least_columns or rows < least_rows {
     // A save on quitting can fail here too.
     return ui.text(
-      "The map needs a terminal of at least {least_columns} by {least_rows}. {app.notice}"
+      "The map needs a terminal of at least {least_columns} by {least_rows}. {app.notice.text}"
     )
   }
 
   ui.canvas((edit frame) => map.draw(edit frame, app.game().world, app.site, lenses.captions(app)))
-  panels.news(app)
+  panels.news(app, columns)
   ui.row(height: :fixed(max(rows / 3, 8)), () => {
     panels.village(app)
     lenses.panel(app)
@@ -107,7 +107,9 @@ fn map_page(edit app: App, columns: Int, rows: Int) {
   }
 
   // The timer is named after the notice, so a new notice gets its full time.
-  if not app.notice.is_empty() and ui.after(app.notice, notice_time) { app.notice.clear() }
+  if not app.notice.text.is_empty() and ui.after(app.notice.text, notice_time) {
+    app.notice = Notice {}
+  }
 }
 
 // Where there's no room for everything, the measure that isn't the aim goes first, then the word

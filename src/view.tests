@@ -543,7 +543,7 @@ test "every earlier year shows the screen that it arrived with, and looking alte
   var player = idle_until(0), screens = List<List<Text>>()
   _ = player.press(each("", "\t"))
   for turn in 0..60 {
-    player.app.notice.clear()
+    player.app.notice = Notice {}
     screens.push(copy player.press().lines().map(line => "{line}")[1..23])
     _ = player.press(["m", "1", "s", "", "ss"][turn % 5] + "n")
   }
@@ -852,4 +852,24 @@ test "u takes nothing back on another page, or under a dialog" {
 
 test "the help teaches taking back" {
   expect idle_until(0).press("?").contains("u            Take back your latest move")
+}
+
+test "the notice after a move points to u, for as long as that would take it back" {
+  var player = idle_until(0)
+  expect news_in(player.press("m")) == "The market in Alder is open. Press u to take it back."
+  expect news_in(player.press("s")) == "A school in Alder costs 30 coins, and you have 10."
+  expect news_in(player.press("m ")) == "The market in Alder has closed. Press u to take it back."
+  player.wait(1)
+  expect player.press().contains("Year 5 ")
+  expect news_in(player.press()) == "The market in Alder has closed."
+}
+
+test "the longest notice points to u where there's room, and is whole where there isn't" {
+  var player = idle_until(0)
+  expect news_in(player.press(left + "2"))
+    == "The ferry between Inlet and Jetty has closed. Press u to take it back."
+  player.session.resize((60, 24))
+  expect news_in(player.press()) == "The ferry between Inlet and Jetty has closed."
+  expect news_in(player.press("u"))
+    == "Took back: the ferry between Inlet and Jetty. It's open now."
 }
