@@ -78,6 +78,16 @@ pub fn fitted_key_line(keys: [(Str, Str)], kept: [(Str, Str)]) {
   })
 }
 
-fn line_width(keys: [(Str, Str)]) -> Int {
+// Writes more keys on the lower border of the panel that's just above the key line. Call it right
+// after that line: nothing fits below it, so the overlay goes above.
+pub fn keys_on_border(keys: [(Str, Str)]) {
+  ui.overlay(:below, () => ui.row(() => {
+    ui.label("╰ ")
+    key_line(keys)
+    ui.label(" ")
+  }))
+}
+
+pub fn line_width(keys: [(Str, Str)]) -> Int {
   keys.map(((key, action)) => "{key} {action}").join("  ").char_count()
 }

@@ -99,7 +99,7 @@ fn map_page(edit app: App, columns: Int, rows: Int) {
     lenses.panel(app)
   })
 
-  map_key_line(app)
+  map_key_line(app, columns)
   map_keys(edit app)
   year_keys(edit app)
   if app.is_running and app.dialog is none and ui.every("turn", app.pace.turn_time) {
@@ -151,7 +151,7 @@ fn header(app: App, columns: Int) {
 }
 
 // The most useful keys come first.
-fn map_key_line(app: App) {
+fn map_key_line(app: App, columns: Int) {
   choice = match app.lens {
     :word => "word"
     :tongues => "tongue"
@@ -167,7 +167,11 @@ fn map_key_line(app: App) {
   }
 
   keys.extend([("tab", "view"), ("↑↓", choice), ("h", "history"), ("d", "words")])
-  fitted_key_line(keys, kept: [("?", "help"), ("q", "quit")])
+  kept: List<(Str, Str)> = [("?", "help"), ("q", "quit")]
+  fitted_key_line(keys, kept)
+  if panels.line_width(keys + kept) > columns {
+    panels.keys_on_border([("h", "history"), ("d", "dictionary")])
+  }
 }
 
 fn map_keys(edit app: App) {

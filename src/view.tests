@@ -873,3 +873,28 @@ test "the longest notice points to u where there's room, and is whole where ther
   expect news_in(player.press("u"))
     == "Took back: the ferry between Inlet and Jetty. It's open now."
 }
+
+test "at 80 by 24, the map names h and d beside its other keys, in any view and any year" {
+  (lens, choice) = each(("", "word"), ("\t", "tongue"), ("\t\t", "change"))
+  (year, back, keys) = each(
+    (0, "", "←→ village  , past  w save  tab view  ↑↓ {choice}"),
+    (50, ",", ", . year  r play on  esc present  w save  ←→ village"),
+  )
+
+  // Eddy's panel has the most rows.
+  screen = idle_until(year).press(right.repeat(4) + lens + back)
+  expect screen.lines()[21].starts_with("│s School")
+  expect screen.lines()[22].starts_with("╰ h history  d dictionary ──────╯╰──")
+  expect key_line_in(screen) == "space run  {keys}  ? help  q quit"
+}
+
+test "at any width, the map names d once" {
+  var player = idle_until(50)
+  _ = player.press(each("", ","))
+  for columns in 60..=130 {
+    player.session.resize((columns, 20))
+    screen = player.press()
+    expect screen.contains("h history")
+    expect screen.count("d dictionary") + screen.count("d words") == 1
+  }
+}
