@@ -21,10 +21,7 @@ const topics: List<(Text, Text)> = [
     "s",
     "Found or close its school (§). A village with a school keeps to its own way of speaking, and seldom copies others.",
   ),
-  (
-    "u",
-    "Take back your latest move of this year, with a refund of what it cost. Press it again for the move before that.",
-  ),
+  ("u", "Take back this year's moves, the latest first, with a refund."),
   ("tab ↑ ↓", "Show a word, the tongues or a sound change on the map, and choose which."),
   ("h d", "Read the word's whole history, or the dictionary."),
   (

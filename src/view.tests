@@ -850,8 +850,10 @@ test "u takes nothing back on another page, or under a dialog" {
   expect player.app.game().coins == 10
 }
 
-test "the help teaches taking back" {
-  expect idle_until(0).press("?").contains("u            Take back your latest move")
+test "the help teaches taking back, and still has every key on its first screen" {
+  screen = idle_until(0).press("?")
+  expect screen.contains("u            Take back this year's moves")
+    and screen.contains("--load FILE")
 }
 
 test "the notice after a move points to u, for as long as that would take it back" {
