@@ -160,6 +160,17 @@ pub fn App.toggle(edit self, work: Work) {
 }
 
 pub fn App.take_back(edit self) {
+  claim if (old self).is_in_past() { identical(@timeline, old @timeline) } else { not @is_running }
+
+  // It asks nothing, and keeps the year and all that's chosen.
+  claim @timeline.present.world.year == old @timeline.present.world.year
+  claim identical(self, App {
+    ..old self,
+    timeline: @timeline,
+    is_running: @is_running,
+    notice: @notice,
+  })
+
   if @is_in_past() {
     @notice = past_notice
     return

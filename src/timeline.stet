@@ -97,11 +97,41 @@ pub fn Timeline.toggle(edit self, work: Work) -> Toggled {
 // Forgets the present year's latest move, and returns it. An earlier year's can't be taken back,
 // since the years that followed depend on it.
 pub fn Timeline.take_back(edit self) -> Work? {
+  spec earlier = (old @moves)[..(old @moves).size - 1]
+  spec made = (old @moves)[(old @moves).size - 1]
+  claim result == made.last()
+  claim if result is none {
+    identical(self, old self)
+  } else {
+    @moves == earlier + [made[..made.size - 1]]
+  }
+
+  claim identical(@arrivals, old @arrivals)
+
+  // It alters no word, no record of a change and no year.
+  claim @present.world.is_same_but_for_works(old @present.world)
+
   turn = @present_turn()
   latest = try @moves[turn].pop()
   @present = @arrivals[turn].value
-  for work in @moves[turn] { _ = @present.toggle(work) }
+  for done, work in @moves[turn] {
+    invariant identical(some(@present), after_moves(@arrivals[turn], @moves[turn][..done]))
+
+    _ = @present.toggle(work)
+  }
+
   latest
+}
+
+// A move that's taken back leaves no trace: in the coins, in any year, or in what a file is made
+// of.
+pub proof fn taking_back_undoes_a_move(before: Timeline, work: Work) {
+  claim if made_and_taken_back(before, work) is some(after) { identical(after, before) }
+}
+
+fn made_and_taken_back(take timeline: Timeline, work: Work) -> Timeline? {
+  if timeline.toggle(work) is not :too_dear { _ = timeline.take_back() }
+  timeline
 }
 
 pub fn Timeline.pass_turn(edit self) {
