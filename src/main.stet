@@ -7,9 +7,13 @@ import terminal
 import extra/term_ui as ui
 import ./app { App }
 import ./savefile
+import ./saving
 import ./setup { Setup }
 import ./view
 import ./vocabulary { Entry }
+
+// Nothing but a save writes to a file.
+claim never uses files except [files.read, saving.save]
 
 // Open and close ferry routes while one language slowly becomes many.
 data Options {

@@ -190,6 +190,19 @@ test "a move that's taken back leaves a game saved, and one that was saved can b
   expect Fs.files["islands-7.game"] == saved_in(50)
 }
 
+test "a save writes to the file that's named, and to no other" {
+  run_as_written()
+  Fs.files["old.game"] = saved_in(10)
+  for other in ["islands-7.game", "new", "new.game.tmp", "new.game~", ".new.game", "far/old.game"] {
+    Fs.files[other] = [1]
+  }
+
+  var expected = copy Fs.files
+  name = each("new.game", "far/new.game")
+  expected[name] = saved_in(15)
+  expect played(["--load", "old.game"], ["nmuw\x15{name}\r", "q"]).0 == 0 and Fs.files == expected
+}
+
 test "after a save has failed, quitting still asks" {
   run_as_written()
   save_babel()

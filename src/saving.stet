@@ -46,6 +46,10 @@ fn save(edit app: App, request: Request, may_replace: Bool) {
   claim never uses files except [io.save, io.save_new]
   claim if not may_replace { io.save never called }
 
+  // It writes to the file that the player named, and to no other.
+  claim before io.save(target, _, _) { target == system.any_path(request.name) }
+  claim before io.save_new(target, _, _) { target == system.any_path(request.name) }
+
   if request.name.is_empty() {
     return report(edit app, "Can't save: the file needs a name.")
   }
