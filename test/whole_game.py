@@ -54,7 +54,8 @@ play("".join(f"thing {n} = {'ʻĀpēkīōtū' * (20 + n)}\n" for n in range(100)
 ])
 
 # A game of 5,000 years is saved under an absolute name, and every year of it is looked at once it's
-# loaded. It's as it was saved, so q quits at once.
+# loaded. All its coins are spent in one year, and each move is taken back. It's then as it was saved,
+# so q quits at once.
 name = os.path.abspath("long.game")
 play("water = aqua\n", [
     ("\rm" + "n" * 200, "A thousand years have passed"),
@@ -63,6 +64,8 @@ play("water = aqua\n", [
 os.remove("words.txt")
 run(["--load", name], [
     ("", "Year 5000 paused"),
+    ("1" * 1000, "A ferry between Alder and Cairn costs"),
+    ("u" * 1000, "Too late"),
     ("," * 1000 + "r", "The years from 0 to 5000 will be lost"),
     ("nh", "“water” is aqua in Alder"),
 ], "q")
