@@ -105,12 +105,19 @@ home folder.
 - Opening something takes exactly its price, nothing is taken for closing or for a refusal, and coins
   never fall below zero.
 
+**Taking back a move**
+- Making a move and taking it back leaves the whole game exactly as it was: the coins, the dice, every
+  year, and the beginning and moves that a file is made of.
+- Just the present year's latest move is dropped. If that year has none, the game is unaltered.
+- It alters no word, no record of a change and no earlier year. It stops the clock, asks nothing, and
+  keeps the year and the chosen village, word and view. In an earlier year, it alters no year and no move.
+
 **Looking back, playing on and saving**
 - Every earlier year is the game that playing the kept moves of the years before it gives, and the
   present is that with its own moves too. So the rules above hold in each of them.
 - Two games with the same beginning and the same kept moves are the same in every year, whether they
-  were played straight through, taken back or loaded. The beginning is the words, the aim and the state
-  of the dice that the seed led to.
+  were played straight through, played on from an earlier year, had moves taken back or were loaded. The
+  beginning is the words, the aim and the state of the dice that the seed led to.
 - A move is kept, with its year, just if it isn't refused.
 - Going to another year, passing through the past, or trying to open or close something there alters no
   year and no move. Passing through the past brings no verdict.
@@ -120,6 +127,9 @@ home folder.
   That a file gives back the ones that were saved, and is accepted, is only tested.
 - A save writes only by the library's two calls that put a whole file in place at once, and by the one
   that can replace a file only when it's told that it may. When it's told so is only tested.
+- Nothing but a save writes to a file, and a save gives those calls just the name that it was asked to
+  use. That this is the name you typed is only tested. The library writes a hidden file of its own in
+  the same folder, and renames that.
 
 The proofs stop at the game's state, short of the keys and the screen, so it's only tested that a key
 makes the right move and no other. They say what a turn may do, and not that anything happens in it.
@@ -139,9 +149,11 @@ makes the right move and no other. They say what a turn may do, and not that any
 - How understanding and tongues are measured, the verdict, and that with invented words each aim can
   be won, but seldom by doing nothing.
 - Which year is on the screen after each key, the questions before playing on, replacing a file or
-  quitting, and that the header and the key line fit.
+  quitting, and that the header and the key line fit. What the news says after `u`, and that the
+  notice after a move points to it.
 - That a saved game loads as it was, that a file is refused if it's cut short, has a flipped bit or has
   words that no player could bring, and that a full disk or a power cut leaves the earlier file whole.
+- That a file from before moves could be taken back loads as it was.
 - That a seed repeats a game, and that four games with no long vowel go as they did before there were
   any.
 
