@@ -123,12 +123,12 @@ pub fn Timeline.take_back(edit self) -> Work? {
   latest
 }
 
-// A move that's taken back leaves no trace: in the coins, in any year, or in what a file is made
-// of.
+// A move that's taken back leaves no trace in the coins, in any year or in what's saved.
 pub proof fn taking_back_undoes_a_move(before: Timeline, work: Work) {
   claim if made_and_taken_back(before, work) is some(after) { identical(after, before) }
 }
 
+// Only that claim uses this.
 fn made_and_taken_back(take timeline: Timeline, work: Work) -> Timeline? {
   if timeline.toggle(work) is not :too_dear { _ = timeline.take_back() }
   timeline
