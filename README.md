@@ -68,6 +68,10 @@ home folder.
 
 ## What's proved
 
+The proofs are about the game's state, and stop short of the keys and the screen. So it's only tested
+that a key makes the right move, in the village and year that are shown. The proofs say what a turn may
+do, and not that anything happens in it.
+
 **Words**
 - A new game gives every village the same hundred words. The supplied words are among those that the
   first screen starts with.
@@ -75,7 +79,7 @@ home folder.
 - When a village takes up a change, its sound changes wherever the village's words have it in the
   named place, and nowhere else. The one exception is that a word never loses its only letter. No other
   village's words move.
-- A loan replaces just one word, with the lender's.
+- A loan replaces just one word and its history, with the lender's.
 - A word's history lists each change that matched it and each loan, in order, with the year and the
   village, and nothing else. Each step has the wording and the number of the very change that made it.
 - Replaying that history from the ancestor gives exactly the present spelling, and each spelling on the
@@ -87,9 +91,8 @@ home folder.
   Passing one on records just that arrival. Going from teacher to teacher leads back to where it began.
 - A village has taken up each change that it's recorded as having exactly once, and no other. Each
   beginning is a change of its own, even if it reads just like another.
-- The beginnings of one sound change are numbered from 1, in order, so no two changes in a game are the
-  same sound change with the same number. No turn or move alters a change or its number. Writing those
-  out as a name is only tested.
+- Changes that read alike are numbered from 1, in the order that they began, so no two of them share a
+  number. No turn or move alters a change or its number. Writing those out as a name is only tested.
 
 **A whole turn, as the game runs it**
 - It takes five years, and leaves the ferries, markets and schools as the player set them.
@@ -106,33 +109,33 @@ home folder.
   never fall below zero.
 
 **Taking back a move**
-- Making a move and taking it back leaves the whole game exactly as it was: the coins, the dice, every
-  year, and the beginning and moves that a file is made of.
+- Making a move and taking it back in the same year leaves the whole game exactly as it was: the coins,
+  the luck to come, every year, and all that would be saved.
 - Just the present year's latest move is dropped. If that year has none, the game is unaltered.
 - It alters no word, no record of a change and no earlier year. It stops the clock, asks nothing, and
-  keeps the year and the chosen village, word and view. In an earlier year, it alters no year and no move.
+  keeps the year and the chosen village, word and view.
+- While you're looking at an earlier year, nothing is taken back.
 
-**Looking back, playing on and saving**
-- Every earlier year is the game that playing the kept moves of the years before it gives, and the
-  present is that with its own moves too. So the rules above hold in each of them.
-- Two games with the same beginning and the same kept moves are the same in every year, whether they
-  were played straight through, played on from an earlier year, had moves taken back or were loaded. The
-  beginning is the words, the aim and the state of the dice that the seed led to.
-- A move is kept, with its year, just if it isn't refused.
+**Looking back and playing on**
+- Each move is recorded with its year, unless it's refused.
+- Every earlier year is just what playing the recorded moves of the years before it gives, and the
+  present has its own moves too. So the rules above hold in every year.
+- Two games with the same start (the words, the aim and the dice) and the same recorded moves are the
+  same in every year, even if one had moves taken back or was played on from an earlier year.
 - Going to another year, passing through the past, or trying to open or close something there alters no
   year and no move. Passing through the past brings no verdict.
-- Playing on from an earlier year makes the present that year as it arrived, and keeps just the moves of
-  the years before it.
-- A game that's played again from a beginning and a list of moves, as loading does, has just those.
-  That a file gives back the ones that were saved, and is accepted, is only tested.
-- A save writes only by the library's two calls that put a whole file in place at once, and by the one
-  that can replace a file only when it's told that it may. When it's told so is only tested.
-- Nothing but a save writes to a file, and a save gives those calls just the name that it was asked to
-  use. That this is the name you typed is only tested. The library writes a hidden file of its own in
-  the same folder, and renames that.
+- Playing on from an earlier year makes that year the present, as it arrived, and keeps just the moves
+  of the years before it.
 
-The proofs stop at the game's state, short of the keys and the screen, so it's only tested that a key
-makes the right move and no other. They say what a turn may do, and not that anything happens in it.
+**Saving and loading**
+- A loaded game has just the start and the moves that were read from its file, so the rules above hold
+  in it too. That a file gives back the game that you saved is only tested.
+- Nothing but a save writes to a file. A save writes under just the name that it's given, and replaces a
+  file only if it has permission. It's only tested that this is the name you typed, and that you're
+  asked for that permission. You aren't asked for the file last saved or loaded, whatever it holds by now.
+- A save only uses the library's way of putting a whole file in place at once. That a failed save then
+  leaves the earlier file whole is only tested. The library first writes a hidden file in the same
+  folder, which a crash can leave behind.
 
 ## What's only tested
 
