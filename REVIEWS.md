@@ -44,3 +44,44 @@ All of it was in the built program, on a terminal.
 - Loading from a pipe, a folder, a name that isn't UTF-8, a file that's cut short and one that's doubled.
 - Negative seeds, a saved game as the words file, long and double-width meanings, words of up to 1,800
   letters, pasting on the map, and resizing to 1 by 1 under a dialog.
+
+## 2027-01-07, of 91d5884
+
+A second review of the same code, where the one above didn't look. I found one more small bug on the
+screen, and nothing that loses a game or gives a wrong word or number.
+
+### Bug
+**When a save fails twice in the same way, the second warning can vanish almost at once.**
+- Input: start with `--seed 7` and press Enter. Press `w`, and save as `no/x`, where there's no folder
+  `no`. Try that again, so that the second Enter comes 2.8 seconds after the first.
+- Right answer: "Can't save: no such file or folder (no/x)." stays for 3 seconds, as it did the first
+  time. NOTES.md says that the game says so if a save fails, and that line is the only sign of it.
+- What it did: the warning went after 0.2 seconds, and the usual news came back, so the retry can look
+  as if it worked. With 2 seconds between the tries it stayed for 1, and with 1 it stayed for 2.
+
+### For the owner to decide
+Both keep to the rules as they're written.
+1. **At 60 by 20, the view of sound changes loses much of what it's for.** NOTES.md promises whole names
+   only at 80 by 24. With `--seed 7` and no moves, press Tab twice in 1000. None of the six rows shows its
+   reach or "new", and "p → f at the start…" hides its "(2)", so it reads like the first such change. The
+   map says "began 9…" and "Haven 9…" for years, and no other page has this list. The news in 185 ends in
+   "(2…". Should that view work at this size?
+2. **Ordinary short words can decide the aim, and only README.md's limits warn of it.** I gave the game's
+   hundred meanings their Mandarin words, in pinyin without tones, and played seeds 1 to 12. Doing nothing
+   gave eight tongues or more in 6 games, against 1 with invented words. One fixed plan of ferries and
+   markets won at trade in 3, against 11. English words were close to invented ones, with 0 and 10.
+
+### What I tried
+All of it was in the built program.
+- I worked out understanding, tongues and income separately, from the words in the dictionary. They matched
+  the header and every ferry's row in 24 years, past and present, of eight games with random moves.
+- 30 odd files of words: other encodings, tabs, commas, comments, combining marks, emoji, other scripts and
+  control characters. Each was read, or refused with a reason. I also tried the largest seeds and odd options.
+- Real words of up to 85 letters, and a long meaning, on the first screen, the map, a history and the dictionary.
+- 80 games of random keys, clicks, scrolling and resizing with the clock running at times, many with words
+  of one letter or all alike. None panicked or hung.
+- 104 sizes from 60 by 20 up, in 11000, with every market and school open. Every village's name and marks,
+  the header, and the keys for history and quitting were whole.
+- Ctrl-Z, `fg` and Ctrl-C on every page and dialog, and closing the terminal while the clock ran.
+- 3,000 altered saves with the checksum put right, and one with its dice set to zero. Each loaded or was
+  refused. I also saved back to a pipe that I had loaded from, and to names with `~`, `-` or a final `/`.
