@@ -1,11 +1,7 @@
 # Notes
 
 ## Open questions
-- Should `u` reach a move once years have passed since it? For now it doesn't: it takes back only the
-  moves of the present year. For the game to be as if an older move had never been made (rule 16), the
-  years since would have to be played again, which would alter words, changes and earlier years with no
-  time passing, against rules 8, 9 and 11. Going back and pressing `r` still drops such a move. While
-  the clock runs, this leaves only the rest of the turn in which to press `u`.
+None.
 
 ## Rules that must always hold
 1. Every village begins with the same hundred words, and those that I supply are among them.
@@ -50,6 +46,7 @@
 - On the map, `u` takes back the latest move of the present year, also in a loaded game. A refused move
   doesn't count. It asks nothing, keeps the year and the chosen village, word and view, and stops the
   clock, even if there's no move to take back. The news names what was taken back, or says why not.
+  It never reaches an earlier year's move, so while the clock runs there's only the rest of the turn.
 - The notice after a move points to `u` if the line has room for all of that, and until the year passes.
 - Playing on from an earlier year asks first, and leaves the game paused. The later years and the moves
   from that year on leave no trace, also in the numbers of changes.
