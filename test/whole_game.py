@@ -1,28 +1,17 @@
 #!/usr/bin/env python3
 # Plays the built program to its verdict on a pseudo-terminal, with the player's own words, and
 # saves and loads a long game.
-import fcntl, os, pty, re, select, struct, subprocess, termios
+import os
+from terminal import Terminal
 
 
 def run(arguments, moves, last_keys):
     """Each move is some keys, and a text that they bring to the screen."""
-    ours, theirs = pty.openpty()
-    fcntl.ioctl(ours, termios.TIOCSWINSZ, struct.pack("HHHH", 24, 80, 0, 0))
-    command = [os.environ["PROGRAM"], *arguments]
-    environment = {**os.environ, "TERM": "xterm-256color"}
-    game = subprocess.Popen(command, stdin=theirs, stdout=theirs, env=environment)
-    try:
+    with Terminal(*arguments) as terminal:
         for keys, text in moves:
-            os.write(ours, keys.encode())
-            drawn = b""
-            while text.encode() not in re.sub(rb"\x1b\[[0-9;?]*[a-zA-Z]", b"", drawn):
-                assert select.select([ours], [], [], 60)[0], f"it didn't show {text}"
-                drawn += os.read(ours, 1 << 16)
+            terminal.press(keys, text)
 
-        os.write(ours, last_keys.encode())
-        assert game.wait(10) == 0
-    finally:
-        game.kill()
+        terminal.quit_with(last_keys)
 
 
 def play(words, moves, ending=[("q", "Leave the islands?")], last_keys="y"):
