@@ -641,6 +641,30 @@ test "a new game asks before it saves over a file, and declining leaves that as 
   expect Fs.files == before and player.app.dialog is none
 }
 
+test "saving asks if another terminal has saved over the last file" {
+  var first = idle_until(50), second = idle_until(50)
+  _ = first.press("w\r")
+  _ = second.press("w\ry")
+  expect first.press("n".repeat(100) + "w\r").contains("Saved as")
+
+  expect second.press("nw\r").contains("Replace the file?")
+  expect second.press(escape).contains("The game wasn't saved.")
+  expect year_saved_in("islands-7.game") == 550
+
+  expect second.press("w\ry").contains("Saved as") and year_saved_in("islands-7.game") == 55
+  expect not second.press("nw\r").contains("Replace") and year_saved_in("islands-7.game") == 60
+}
+
+test "saving asks if a text has been put under the last file's name" {
+  var player = idle_until(50)
+  _ = player.press("w\r")
+  Fs.write_file("islands-7.game", "shopping")
+  expect player.press("w" + each("", "{clear_input}./islands-7.game") + "\r")
+    .contains("Replace the file?")
+  _ = player.press(escape)
+  expect Fs.files["islands-7.game"] == "shopping".bytes
+}
+
 test "a save that fails says why, and the game goes on with its last file whole" {
   var player = idle_until(10)
   _ = player.press("w\rn")
