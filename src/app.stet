@@ -25,8 +25,8 @@ pub type Dialog = verdict | quitting | playing_on | naming(Request) | replacing(
 // A save that the player has asked for.
 pub data Request { name: Text, then_quits: Bool }
 
-// The file that was last saved or loaded, and the moves that it has for each year.
-pub data LastSave { name: Text, moves: List<Moves> }
+// The file that was last saved or loaded, what it held then, and the moves of that game.
+pub data LastSave { name: Text, contents: Frozen<List<u8>>, moves: List<Moves> }
 
 // The answer to the player's last key. Its hint is left out where there's no room.
 pub data Notice { text: Text = "", hint: Text = "" }
@@ -86,8 +86,8 @@ pub fn App.ask_to_save(edit self, then_quits: Bool = false) {
 }
 
 // Notes that the file with this name has the game as it is now.
-pub fn App.mark_saved(edit self, name: Str) {
-  @last_save = LastSave { name, moves: @timeline.moves }
+pub fn App.mark_saved(edit self, name: Str, take contents: List<u8>) {
+  @last_save = LastSave { name, contents: Frozen.of(contents), moves: @timeline.moves }
 }
 
 // The same moves give the same game, so it doesn't matter what was played and lost in between.

@@ -15,6 +15,11 @@ import ./vocabulary { Entry }
 // Nothing but a save writes to a file.
 claim never uses files except [files.read, saving.save]
 
+// Only the player's y confirms that a file may be replaced.
+claim before saving.save(_, _, is_confirmed) inside view.show {
+  not is_confirmed or ui.is_pressed(:char('y')) returned true
+}
+
 // Open and close ferry routes while one language slowly becomes many.
 data Options {
   // up to 100 words for the settlers, with a line such as "water = aqua" for each
@@ -65,8 +70,9 @@ fn load(file: cli.File) -> App {
   var input = io.reader(file.path())
   _ = input.fill(savefile.signature.size)
   if not input.buffered().starts_with(savefile.signature) { fail savefile.Flaw.not_a_game }
-  var app = App { timeline: savefile.decode(input.read_all()) }
-  app.mark_saved(file.text())
+  contents = input.read_all()
+  var app = App { timeline: savefile.decode(contents) }
+  app.mark_saved(file.text(), contents)
   app
 }
 

@@ -1,4 +1,5 @@
 // Saving a game: the questions that the player is asked, and the writing of the file.
+import file_details
 import io
 import system
 import extra/term_ui as ui
@@ -15,10 +16,7 @@ pub fn name_dialog(edit app: App, take request: Request) {
       ("enter", if request.then_quits { "save and quit" } else { "save" }),
       ("esc", "cancel"),
     ])
-    if is_done {
-      save(edit app, request, may_replace: is_last_file(app, request.name))
-    }
-
+    if is_done { save(edit app, request, is_confirmed: false) }
     if ui.is_pressed(:escape) { app.dialog = none }
   })
 }
@@ -27,7 +25,7 @@ pub fn replace_dialog(edit app: App, request: Request) {
   ui.dialog("replacing", "Replace the file?", gap: 1, () => {
     ui.text("There's already a file named {request.name}.")
     key_line([("y", "replace it"), ("esc", "keep it")])
-    if ui.is_pressed(:char('y')) { save(edit app, request, may_replace: true) }
+    if ui.is_pressed(:char('y')) { save(edit app, request, is_confirmed: true) }
     if is_declined() { report(edit app, "The game wasn't saved.") }
   })
 }
@@ -41,10 +39,23 @@ fn is_last_file(app: App, name: Str) -> Bool {
   io.is_same_file(path_of(last.name), path_of(name)) catch _ { false }
 }
 
+// This call has read the whole of an ordinary file at `path`, and found just these contents.
+spec fn was_read(path: Path, contents: [u8]) -> Bool {
+  any file_details.open_regular_file(opened) returned file {
+    opened == path and any io.File.read_all(source, _) returned found {
+      source.name == file.name and found == contents
+    }
+  }
+}
+
 // Either way of writing leaves an earlier file whole until the new one is.
-fn save(edit app: App, request: Request, may_replace: Bool) {
-  claim never uses files except [io.save, io.save_new]
-  claim if not may_replace { io.save never called }
+fn save(edit app: App, request: Request, is_confirmed: Bool) {
+  claim never uses files except [files.read, io.save, io.save_new]
+
+  // Unless the player has said yes, it replaces only what this game last saved or loaded.
+  claim before io.save(target, _, _) {
+    is_confirmed or ((old app).last_save is some(last) and was_read(target, last.contents))
+  }
 
   // It writes to the file that the player named, and to no other.
   claim before io.save(target, _, _) { target == system.any_path(request.name) }
@@ -55,6 +66,7 @@ fn save(edit app: App, request: Request, may_replace: Bool) {
   }
 
   (path, file) = (path_of(request.name), savefile.encode(app.timeline))
+  may_replace = is_confirmed or is_last_file(app, request.name)
   (if may_replace { io.save(path, file) } else { io.save_new(path, file) }) catch e {
     if e.reason is :exists and not may_replace {
       app.dialog = :replacing(request)
@@ -66,7 +78,7 @@ fn save(edit app: App, request: Request, may_replace: Bool) {
     return
   }
 
-  app.mark_saved(request.name)
+  app.mark_saved(request.name, file)
   report(edit app, "Saved as {request.name}.")
   if request.then_quits { ui.quit() }
 }
