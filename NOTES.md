@@ -31,6 +31,7 @@ None.
 16. After I take back a move, the game is just as if I'd never made it, also when it's saved and loaded.
 17. A file that was saved before moves could be taken back loads as the game that it was.
 18. The game may write to whatever file I name when I save, and to no other of mine.
+19. Unless I've said yes, saving replaces only what this game last saved or loaded.
 
 ## Other rules that a player would notice
 - The map is the same in every game. Ferries can run on ten crossings, and five are open at the start.
@@ -50,9 +51,12 @@ None.
 - The notice after a move points to `u` if the line has room for all of that, and until the year passes.
 - Playing on from an earlier year asks first, and leaves the game paused. The later years and the moves
   from that year on leave no trace, also in the numbers of changes.
-- Saving offers the file last saved or loaded, or else `islands-7.game` for seed 7, and asks before
-  replacing any file but that last one. It saves the whole game, even from an earlier year. If it fails,
-  or replacing is declined, the game says so and goes on, even if it was to quit.
+- Saving offers the file last saved or loaded, or else `islands-7.game` for seed 7. It asks before
+  replacing a file, unless that's the last one and still holds exactly what it held then. One that can't
+  be read, or isn't an ordinary file, counts as changed, and neither a pipe nor a huge file holds up the
+  question. If the last file is gone, there's no question, even if a link to it is left.
+- A save has the whole game, even from an earlier year. If it fails, or replacing is declined, the game
+  says so and goes on, even if it was to quit.
 - A loaded game opens paused in its present. A file that's missing, cut short, damaged or not a game
   stops the program with exit code 2, and so does `--load` with `--seed` or `--words`.
 - `q` quits at once if the game has just the years and moves that were last saved or loaded. Otherwise

@@ -33,10 +33,24 @@ pub fn replace_dialog(edit app: App, request: Request) {
 // The player typed the name, so it may lead anywhere.
 fn path_of(name: Str) -> Path { system.any_path(name) }
 
+// Whether it's an ordinary file with just these contents. One that can't be read isn't. This never
+// waits for a pipe, or reads on through a larger file.
+fn holds(path: Path, contents: [u8]) -> Bool {
+  file = file_details.open_regular_file(path) catch _ { return false }
+  found = file.read_all(max_bytes: contents.size) catch _ { return false }
+  found == contents
+}
+
 // The name may be spelled another way. If there's no telling, the player will be asked.
-fn is_last_file(app: App, name: Str) -> Bool {
+fn is_last_file_unchanged(app: App, path: Path) -> Bool {
   last = app.last_save else return false
-  io.is_same_file(path_of(last.name), path_of(name)) catch _ { false }
+  (io.is_same_file(path_of(last.name), path) catch _ { false }) and holds(path, last.contents)
+}
+
+// A link to the file can outlast it, and `io.save_new` would take that for a file.
+fn is_link_to_lost_file(app: App, name: Str) -> Bool {
+  path = path_of(name)
+  (app.last_save?.name == name and io.exists(path) and io.stat(path) is none) catch _ { false }
 }
 
 // This call has read the whole of an ordinary file at `path`, and found just these contents.
@@ -54,7 +68,9 @@ fn save(edit app: App, request: Request, is_confirmed: Bool) {
 
   // Unless the player has said yes, it replaces only what this game last saved or loaded.
   claim before io.save(target, _, _) {
-    is_confirmed or ((old app).last_save is some(last) and was_read(target, last.contents))
+    is_confirmed
+      or io.stat(target) returned none
+      or ((old app).last_save is some(last) and was_read(target, last.contents))
   }
 
   // It writes to the file that the player named, and to no other.
@@ -66,7 +82,8 @@ fn save(edit app: App, request: Request, is_confirmed: Bool) {
   }
 
   (path, file) = (path_of(request.name), savefile.encode(app.timeline))
-  may_replace = is_confirmed or is_last_file(app, request.name)
+  may_replace =
+    is_confirmed or is_last_file_unchanged(app, path) or is_link_to_lost_file(app, request.name)
   (if may_replace { io.save(path, file) } else { io.save_new(path, file) }) catch e {
     if e.reason is :exists and not may_replace {
       app.dialog = :replacing(request)

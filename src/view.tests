@@ -1,4 +1,6 @@
 // A Session runs the view with no terminal.
+import file_details
+import io
 import random
 import system { FakeDisk }
 import ./chart { Site }
@@ -663,6 +665,38 @@ test "saving asks if a text has been put under the last file's name" {
     .contains("Replace the file?")
   _ = player.press(escape)
   expect Fs.files["islands-7.game"] == "shopping".bytes
+}
+
+type Obstacle = pipe | folder | unreadable | huge
+
+fn put_in_place_of_save(obstacle: Obstacle) {
+  match obstacle {
+    :pipe => {
+      io.remove("islands-7.game")
+      file_details.make_pipe("islands-7.game", 0o600)
+    }
+    :folder => {
+      io.remove("islands-7.game")
+      io.make_folders("islands-7.game")
+    }
+    :unreadable => file_details.chmod("islands-7.game", 0o200)
+    :huge => io.open_to_write("islands-7.game").resize(1_000_000)
+  }
+}
+
+test "saving asks if the last file can't be read, isn't an ordinary file, or has grown" {
+  var player = idle_until(50)
+  _ = player.press("w\r")
+  put_in_place_of_save(each(Obstacle.all))
+  expect player.press("w\r").contains("Replace the file?")
+}
+
+test "saving doesn't ask if the last file is gone, even if it was saved through a link" {
+  file_details.make_symlink("real", "link")
+  var player = idle_until(50)
+  _ = player.press("w{clear_input}" + each("real\r", "link\ry"))
+  io.remove("real")
+  expect player.press("nw\r").contains("Saved as") and year_saved_in("real") == 55
 }
 
 test "a save that fails says why, and the game goes on with its last file whole" {
