@@ -747,6 +747,35 @@ test "quitting asks once a year has passed, a move is made or years are lost" {
   expect not player.session.has_quit()
 }
 
+test "quitting asks if the last file has been overwritten, until a copy of the save is put back" {
+  var player = idle_until(50)
+  _ = player.press("w\r")
+  saved = io.read("islands-7.game")
+  io.save("islands-7.game", "shopping")
+  expect player.press("q").contains("w save and quit") and not player.session.has_quit()
+
+  _ = player.press(escape)
+  io.save("islands-7.game", saved)
+  _ = player.press("q")
+  expect player.session.has_quit()
+}
+
+test "quitting asks if the last file is gone, and a failed save makes no difference to that" {
+  io.make_folders("usb")
+  var player = idle_until(50)
+  _ = player.press("w{clear_input}usb/x.game\r")
+  io.remove_tree("usb")
+  expect player.press(each("", "w\r") + "q").contains("w save and quit")
+  expect not player.session.has_quit()
+
+  _ = player.press(escape)
+  io.make_folders("usb")
+  expect player.press("w\r").contains("Saved as usb/x.game.")
+  expect player.press("w{clear_input}no/x\r").contains("Can't save")
+  _ = player.press("q")
+  expect player.session.has_quit()
+}
+
 test "saving from the question about quitting quits once the game is saved, and only then" {
   Fs.files["taken"] = [1]
   var player = idle_until(10)
