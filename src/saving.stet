@@ -30,6 +30,17 @@ pub fn replace_dialog(edit app: App, request: Request) {
   })
 }
 
+// Whether the game is as it was last saved or loaded, and that file still holds what it did then.
+pub fn is_on_disk(app: App) -> Bool {
+  claim if result {
+    app.last_save is some(last)
+      and last.moves == app.timeline.moves
+      and was_read(system.any_path(last.name), last.contents)
+  }
+
+  app.is_saved()
+}
+
 // The player typed the name, so it may lead anywhere.
 fn path_of(name: Str) -> Path { system.any_path(name) }
 

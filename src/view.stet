@@ -20,6 +20,11 @@ const least_columns = 60
 const least_rows = 20
 
 pub fn show(edit app: App) {
+  // Unless the player has said yes, a game is left only if its file still holds it.
+  claim before ui.quit() {
+    ui.is_pressed(:char('y')) returned true or saving.is_on_disk returned true
+  }
+
   ui.with_size(height: :fixed(1), (columns, _) => header(app, columns))
   match app.page {
     :map => ui.with_size((columns, rows) => map_page(edit app, columns, rows + 1))
@@ -35,7 +40,7 @@ pub fn show(edit app: App) {
   }
 
   if ui.is_pressed(:char('q')) {
-    if app.is_saved() { ui.quit() } else { app.dialog = :quitting }
+    if saving.is_on_disk(app) { ui.quit() } else { app.dialog = :quitting }
   }
 
   match app.dialog {

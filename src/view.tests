@@ -796,6 +796,7 @@ type Slot = a | b
 type Deed =
   | play(Seat)
   | save(Seat, Slot, says_yes: Bool)
+  | quit(Seat)
   | remove(Slot)
   | copy_over(from: Slot, to: Slot)
   | alter_last_byte(Slot)
@@ -826,6 +827,16 @@ fn Player.save_as(edit self, name: Str, says_yes: Bool, edit kept: Kept?) {
   kept = Kept { name, contents: Fs.files[name], year }
 }
 
+// If the player quits, the game goes on in a new session.
+fn Player.try_quitting(edit self, kept: Kept?) {
+  is_kept = kept is some(last)
+    and last.year == @app.game().world.year
+    and Fs.files.get(last.name) == last.contents
+  asks = @press("q").contains("w save and quit")
+  expect @session.has_quit() == is_kept and asks != is_kept
+  if asks { _ = @press(escape) } else { @session = ui.Session.new((80, 24)) }
+}
+
 fn meddle_with(slot: Slot, altered: fn([u8]) -> List<u8>) {
   contents = copy Fs.files.get(slot.name) else return
   if not contents.is_empty() { Fs.write_file(slot.name, altered(contents)) }
@@ -837,12 +848,19 @@ test "whatever happens to the files, a player is asked just when something could
   set_time_limit(120s)
   var players = [idle_until(0), idle_until(0)], kept: [Kept?; 2] = [none, none]
   opening: List<Deed> = [:save(:first, :a, true), :save(:second, :a, true)]
-  closing: List<Deed> = [:play(:first), :save(:first, :a, false), :save(:second, :a, false)]
+  closing: List<Deed> = [
+    :play(:first),
+    :save(:first, :a, false),
+    :save(:second, :a, false),
+    :quit(:first),
+    :quit(:second),
+  ]
   for deed in opening + deeds + closing {
     match deed {
       :play(seat) => _ = players[Int(seat)].press("n")
       :save(seat, slot, says_yes) =>
         players[Int(seat)].save_as(slot.name, says_yes, edit kept[Int(seat)])
+      :quit(seat) => players[Int(seat)].try_quitting(kept[Int(seat)])
       :remove(slot) => _ = Fs.files.swap_remove(slot.name)
       :copy_over(from, to) => if Fs.files.has(from.name) {
         Fs.write_file(to.name, copy Fs.files[from.name])
