@@ -31,7 +31,8 @@ None.
 16. After I take back a move, the game is just as if I'd never made it, also when it's saved and loaded.
 17. A file that was saved before moves could be taken back loads as the game that it was.
 18. The game may write to whatever file I name when I save, and to no other of mine.
-19. Unless I've said yes, saving replaces only what this game last saved or loaded.
+19. Unless I've said yes, saving replaces only what this game last saved or loaded, and `q` leaves only
+    a game that its file still holds.
 
 ## Other rules that a player would notice
 - The map is the same in every game. Ferries can run on ten crossings, and five are open at the start.
@@ -59,8 +60,9 @@ None.
   says so and goes on, even if it was to quit.
 - A loaded game opens paused in its present. A file that's missing, cut short, damaged or not a game
   stops the program with exit code 2, and so does `--load` with `--seed` or `--words`.
-- `q` quits at once if the game has just the years and moves that were last saved or loaded. Otherwise
-  it asks, and offers to save and quit.
+- `q` quits at once if the game has just the years and moves that were last saved or loaded, and that
+  file still holds exactly what it held then, judged as for a save. Otherwise it asks, and offers to save
+  and quit. If that save goes where it can't be read back, such as /dev/null, it asks again.
 - Down to 60 by 20, the header keeps the year, coins, income, progress and aim whole, and the map's key
   line keeps help and quit. Other things make way. Where the key line has no room for `h` and `d`, as at
   80 columns, the border just above it names them.

@@ -59,8 +59,8 @@ home folder.
 
 ## Limits
 
-- The game reads the file last saved or loaded again just before it replaces it, and asks if it has
-  changed. A change in the instant after the game has looked may be missed.
+- The game reads the file last saved or loaded again just before it replaces it or quits, and asks if
+  it has changed. A change in the instant after the game has looked may be missed.
 - Long words are cut short on the map and in the dictionary. A word's history has it whole.
 - Understanding goes by the first twelve sounds of each word.
 - The aims are tuned for invented words, so your own can make them easier or harder.
@@ -135,8 +135,11 @@ do, and not that anything happens in it.
 - Nothing but a save writes to a file. A save writes under just the name that it's given. It's only
   tested that this is the name you typed.
 - Unless you pressed `y`, a save replaces a file only if it has just read that file, and found exactly
-  what the game remembers having last saved or loaded. It's only tested that it remembers the right
-  bytes, and that the `y` was your answer to that question.
+  what the game remembers having last saved or loaded.
+- Unless you pressed `y`, `q` leaves a game only if it has the years and moves that were last saved or
+  loaded, and that file has just been read in the same way. Ctrl-C never asks.
+- For both, it's only tested that the game remembers the right file, that the `y` was your answer to
+  that question, and that you aren't asked needlessly.
 - A save only uses the library's way of putting a whole file in place at once. That a failed save then
   leaves the earlier file whole is only tested. The library first writes a hidden file in the same
   folder, which a crash can leave behind.

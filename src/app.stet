@@ -90,9 +90,6 @@ pub fn App.mark_saved(edit self, name: Str, take contents: List<u8>) {
   @last_save = LastSave { name, contents: Frozen.of(contents), moves: @timeline.moves }
 }
 
-// The same moves give the same game, so it doesn't matter what was played and lost in between.
-pub fn App.is_saved(self) -> Bool { @last_save is some(last) and last.moves == @timeline.moves }
-
 pub fn App.move_site(edit self, step: Int) {
   @site = Site.all[(Int(@site) + step).floor_mod(site_count)]
 }

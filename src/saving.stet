@@ -30,15 +30,22 @@ pub fn replace_dialog(edit app: App, request: Request) {
   })
 }
 
+pub fn quit_or_ask(edit app: App) {
+  if is_on_disk(app) { ui.quit() } else { app.dialog = :quitting }
+}
+
 // Whether the game is as it was last saved or loaded, and that file still holds what it did then.
-pub fn is_on_disk(app: App) -> Bool {
+fn is_on_disk(app: App) -> Bool {
   claim if result {
     app.last_save is some(last)
       and last.moves == app.timeline.moves
       and was_read(system.any_path(last.name), last.contents)
   }
 
-  app.is_saved()
+  last = app.last_save else return false
+
+  // The same moves give the same game, so it doesn't matter what was played and lost in between.
+  last.moves == app.timeline.moves and holds(path_of(last.name), last.contents)
 }
 
 // The player typed the name, so it may lead anywhere.
@@ -108,7 +115,7 @@ fn save(edit app: App, request: Request, is_confirmed: Bool) {
 
   app.mark_saved(request.name, file)
   report(edit app, "Saved as {request.name}.")
-  if request.then_quits { ui.quit() }
+  if request.then_quits { quit_or_ask(edit app) }
 }
 
 // Closes the dialog. Only the map shows a notice.

@@ -39,9 +39,7 @@ pub fn show(edit app: App) {
     if app.page is :map { app.return_to_present() } else { app.page = :map }
   }
 
-  if ui.is_pressed(:char('q')) {
-    if saving.is_on_disk(app) { ui.quit() } else { app.dialog = :quitting }
-  }
+  if ui.is_pressed(:char('q')) { saving.quit_or_ask(edit app) }
 
   match app.dialog {
     some(:verdict) => dialogs.verdict(edit app)

@@ -684,10 +684,11 @@ fn put_in_place_of_save(obstacle: Obstacle) {
   }
 }
 
-test "saving asks if the last file can't be read, isn't an ordinary file, or has grown" {
+test "q and w ask if the last file can't be read, isn't an ordinary file, or has grown" {
   var player = idle_until(50)
   _ = player.press("w\r")
   put_in_place_of_save(each(Obstacle.all))
+  expect player.press("q").contains("w save and quit") and not player.session.has_quit()
   expect player.press("w\r").contains("Replace the file?")
 }
 
@@ -787,6 +788,12 @@ test "saving from the question about quitting quits once the game is saved, and 
   (name, keys) = each(("islands-7.game", "\r"), ("taken", "{clear_input}taken\ry"))
   _ = player.press("qw" + keys)
   expect player.session.has_quit() and year_saved_in(name) == 10
+}
+
+test "saving and quitting asks again if the file didn't keep the game" {
+  var player = idle_until(10)
+  screen = player.press("qw{clear_input}/dev/null\ry")
+  expect screen.contains("The game isn't saved.") and not player.session.has_quit()
 }
 
 // Two players share two files, which someone else meddles with too.
