@@ -37,8 +37,10 @@ fn Player.press(edit self, keys: Str = "") -> Text {
   @session.render((edit provider) => with ui.View = edit provider { show(edit @app) }).text()
 }
 
-fn Player.wait(edit self, seconds: Int) {
-  for _ in 0..seconds * 10 {
+fn Player.wait(edit self, seconds: Int) { @wait_tenths(seconds * 10) }
+
+fn Player.wait_tenths(edit self, tenths: Int) {
+  for _ in 0..tenths {
     @session.advance(100ms)
     _ = @press()
   }
@@ -1076,4 +1078,20 @@ test "at any width, the map names d once" {
     expect screen.contains("h history")
     expect screen.count("d dictionary") + screen.count("d words") == 1
   }
+}
+
+test "a notice that reads like the one before gets its own 3 seconds" {
+  var player = idle_until(0)
+  (keys, notice) = each(
+    ("w{clear_input}no/x\r", "Can't save: no such file or folder (no/x)."),
+    ("m", "A market in Alder costs 50 coins, and you have 30."),
+  )
+
+  _ = player.press("s" + keys)
+  player.wait_tenths(28)
+  _ = player.press(keys)
+  player.wait_tenths(25)
+  expect news_in(player.press()) == notice
+  player.wait(1)
+  expect news_in(player.press()).starts_with("The settlers have landed.")
 }
