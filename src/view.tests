@@ -1095,3 +1095,20 @@ test "a notice that reads like the one before gets its own 3 seconds" {
   player.wait(1)
   expect news_in(player.press()).starts_with("The settlers have landed.")
 }
+
+// Each of these brings a notice, in the present and in the past.
+const notice_keys: List<Text> = ["m", "u", "w\r", "w{clear_input}no/x\r", "w{clear_input}taken\rn"]
+
+test "a notice stays for 3 seconds, whatever came before it, and whether or not the years pass" {
+  set_time_limit(120s)
+  Fs.files["taken"] = [1]
+  var player = idle_until(50)
+  _ = player.press(each("", "<") + each("", " ") + notice_keys[each(0..notice_keys.size)])
+  player.wait_tenths(each(0, 15, 29))
+  _ = player.press(notice_keys[each(0..notice_keys.size)])
+  notice = copy player.app.notice.text
+  player.wait_tenths(29)
+  expect news_in(player.press()).starts_with(notice)
+  player.wait_tenths(2)
+  expect not news_in(player.press()).starts_with(notice)
+}
