@@ -49,6 +49,10 @@ None.
   doesn't count. It asks nothing, keeps the year and the chosen village, word and view, and stops the
   clock, even if there's no move to take back. The news names what was taken back, or says why not.
   It never reaches an earlier year's move, so while the clock runs there's only the rest of the turn.
+- Every notice gets its own 3 seconds on the map, even if it reads just like the one before, and also
+  while the clock runs. A key that brings another notice replaces it. The keys that go back or forward
+  clear it, and so do `n`, Esc and playing on in an earlier year. "This is the past" also goes when the
+  clock reaches the present, since it's no longer true.
 - The notice after a move points to `u` if the line has room for all of that, and until the year passes.
 - Playing on from an earlier year asks first, and leaves the game paused. The later years and the moves
   from that year on leave no trace, also in the numbers of changes.

@@ -9,7 +9,7 @@ import ./world { Work, years_per_turn }
 // How far a long step back or forward goes.
 pub const years_per_leap = 100
 
-const past_notice = Notice { text: "This is the past. Press r to play on from here." }
+const past_notice = "This is the past. Press r to play on from here."
 
 pub table Pace | turn_time: Duration {
   slow         | 2s
@@ -29,7 +29,18 @@ pub data Request { name: Text, then_quits: Bool }
 pub data LastSave { name: Text, contents: Frozen<List<u8>>, moves: List<Moves> }
 
 // The answer to the player's last key. Its hint is left out where there's no room.
-pub data Notice { text: Text = "", hint: Text = "" }
+pub type Notice {
+  pub readonly text: Text = "",
+  pub readonly hint: Text = "",
+  // Tells it from earlier notices, even those that read the same.
+  pub readonly serial: Int = 0,
+}
+
+pub fn Notice.post(edit self, text: Str, hint: Str = "") {
+  self = Notice { text, hint, serial: @serial + 1 }
+}
+
+pub fn Notice.clear(edit self) { @post("") }
 
 // What the map says about each village.
 pub type Lens = word | tongues | changes
@@ -64,7 +75,8 @@ pub fn App.move_year(edit self, years: Int) {
   claim identical(@timeline, old @timeline)
 
   @turns_back = (@turns_back - years / years_per_turn).clamp(0, @timeline.present_turn())
-  (@is_running, @notice) = (false, Notice {})
+  @is_running = false
+  @notice.clear()
 }
 
 pub fn App.return_to_present(edit self) {
@@ -77,7 +89,8 @@ pub fn App.play_on(edit self) {
 
   @wave = @wave_shown()
   @timeline.go_back_to(@timeline.present_turn() - @turns_back)
-  (@turns_back, @is_running, @notice) = (0, false, Notice {})
+  (@turns_back, @is_running) = (0, false)
+  @notice.clear()
 }
 
 pub fn App.ask_to_save(edit self, then_quits: Bool = false) {
@@ -129,7 +142,8 @@ pub fn App.pass_turn(edit self) {
 
   if @is_in_past() {
     @turns_back -= 1
-    (@is_running, @notice) = (@is_running and @is_in_past(), Notice {})
+    @is_running = @is_running and @is_in_past()
+    if not @is_in_past() and @notice.text == past_notice { @notice.clear() }
     return
   }
 
@@ -141,18 +155,14 @@ pub fn App.pass_turn(edit self) {
 pub fn App.toggle(edit self, work: Work) {
   claim if (old self).is_in_past() { identical(@timeline, old @timeline) }
 
-  if @is_in_past() {
-    @notice = past_notice
-    return
-  }
+  if @is_in_past() { return @notice.post(past_notice) }
 
   (name, hint) = (name_of(work), "Press u to take it back.")
-  @notice = match @timeline.toggle(work) {
-    :opened => Notice { text: "The {name} is open.", hint }
-    :closed => Notice { text: "The {name} has closed.", hint }
-    :too_dear => Notice {
-      text: "A {name} costs {@game().price(work)} coins, and you have {@game().coins}.",
-    }
+  match @timeline.toggle(work) {
+    :opened => @notice.post("The {name} is open.", hint)
+    :closed => @notice.post("The {name} has closed.", hint)
+    :too_dear =>
+      @notice.post("A {name} costs {@game().price(work)} coins, and you have {@game().coins}.")
   }
 }
 
@@ -168,10 +178,7 @@ pub fn App.take_back(edit self) {
     notice: @notice,
   })
 
-  if @is_in_past() {
-    @notice = past_notice
-    return
-  }
+  if @is_in_past() { return @notice.post(past_notice) }
 
   @is_running = false
   text = match @timeline.take_back() {
@@ -183,7 +190,7 @@ pub fn App.take_back(edit self) {
     }
   }
 
-  @notice = Notice { text }
+  @notice.post(text)
 }
 
 fn name_of(work: Work) -> Text {

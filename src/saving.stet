@@ -3,7 +3,7 @@ import file_details
 import io
 import system
 import extra/term_ui as ui
-import ./app { App, Notice, Request }
+import ./app { App, Request }
 import ./dialogs { is_declined }
 import ./panels { key_line }
 import ./savefile
@@ -120,5 +120,6 @@ fn save(edit app: App, request: Request, is_confirmed: Bool) {
 
 // Closes the dialog. Only the map shows a notice.
 fn report(edit app: App, text: Str) {
-  (app.dialog, app.page, app.notice) = (none, :map, Notice { text })
+  (app.dialog, app.page) = (none, :map)
+  app.notice.post(text)
 }

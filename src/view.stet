@@ -1,7 +1,7 @@
 // What the screen shows, and what each key does.
 import extra/term_ui as ui
 import extra/tui { Style }
-import ./app { App, Notice, years_per_leap }
+import ./app { App, years_per_leap }
 import ./dialogs
 import ./dictionary
 import ./etymology
@@ -109,9 +109,9 @@ fn map_page(edit app: App, columns: Int, rows: Int) {
     app.pass_turn()
   }
 
-  // The timer is named after the notice, so a new notice gets its full time.
-  if not app.notice.text.is_empty() and ui.after(app.notice.text, notice_time) {
-    app.notice = Notice {}
+  // Each notice has a timer of its own, so that it gets its full time.
+  if not app.notice.text.is_empty() and ui.after("notice {app.notice.serial}", notice_time) {
+    app.notice.clear()
   }
 }
 
@@ -189,7 +189,11 @@ fn map_keys(edit app: App) {
   if ui.is_pressed(:char('s')) { app.toggle(:school(app.site)) }
   if ui.is_pressed(:char('u')) { app.take_back() }
   if ui.is_pressed(:char(' ')) { app.is_running = not app.is_running }
-  if ui.is_pressed(:char('n')) { app.pass_turn() }
+  if ui.is_pressed(:char('n')) {
+    if app.is_in_past() { app.notice.clear() }
+    app.pass_turn()
+  }
+
   if ui.is_pressed(:char('r')) and app.is_in_past() { app.dialog = :playing_on }
   if ui.is_pressed(:char('w')) { app.ask_to_save() }
   if ui.is_pressed(:char('+')) or ui.is_pressed(:char('=')) { app.change_pace(1) }

@@ -547,7 +547,7 @@ test "every earlier year shows the screen that it arrived with, and looking alte
   var player = idle_until(0), screens = List<List<Text>>()
   _ = player.press(each("", "\t"))
   for turn in 0..60 {
-    player.app.notice = Notice {}
+    player.app.notice.clear()
     screens.push(copy player.press().lines().map(line => "{line}")[1..23])
     _ = player.press(["m", "1", "s", "", "ss"][turn % 5] + "n")
   }
@@ -1111,4 +1111,18 @@ test "a notice stays for 3 seconds, whatever came before it, and whether or not 
   expect news_in(player.press()).starts_with(notice)
   player.wait_tenths(2)
   expect not news_in(player.press()).starts_with(notice)
+}
+
+test "the keys that leave an earlier year clear a notice at once" {
+  var player = idle_until(50)
+  expect player.press(",,w\r").contains("Saved as")
+  expect not player.press(each("n", ",", ".", "<", ">", "ry", escape)).contains("Saved as")
+}
+
+test "when the clock reaches the present, only the notice that this is the past goes early" {
+  var player = idle_until(50)
+  (keys, news) = each(("m", "In 45, Dune began"), ("w\r", "Saved as"))
+  _ = player.press(", " + keys)
+  player.wait(2)
+  expect player.press().contains("Year 50 paused") and news_in(player.press()).starts_with(news)
 }
