@@ -313,6 +313,23 @@ test "the history under the map shortens a change's wording, and keeps its numbe
   expect shortened > 0
 }
 
+// What each step under the map has after its first parenthesis.
+fn Player.step_numbers_at(edit self, size: (Int, Int)) -> List<Text> {
+  @session.resize(size)
+  history_in(@press()).map(row => "{row.cut('(').1 else ""}")
+}
+
+test "at 60 by 20, the steps under the map have the numbers that they have at 80 by 24" {
+  var player = idle_until(1000)
+  _ = player.press(down.repeat(28))
+  expect player.step_numbers_at((60, 20))[2..] == ["2)", "", "", "2)"]
+  expect history_in(player.press())[2..].map(row => "{row[..3]}") == ["830", "865", "870", "985"]
+  for _ in 0..100 {
+    expect player.step_numbers_at((60, 20)) == player.step_numbers_at((80, 24))
+    _ = player.press(down)
+  }
+}
+
 test "the help says what a change's number means" {
   var player = Player()
   expect player.press("?" + page_end).contains("A number after a change means")
