@@ -7,10 +7,10 @@ import ./chart { Site }
 import ./game { Aim }
 import ./helpers { begun, described, settled }
 import ./savefile
-import ./sounds { written }
+import ./sounds { Habit, written }
 import ./timeline { Beginning, Timeline }
 import ./vocabulary { is_letter }
-import ./words { Word }
+import ./words { Step, Word }
 import ./world { Work }
 
 with Fs, Disk, FileInfo, FileControl = FakeDisk.new()
@@ -327,6 +327,76 @@ test "at 60 by 20, the steps under the map have the numbers that they have at 80
   for _ in 0..100 {
     expect player.step_numbers_at((60, 20)) == player.step_numbers_at((80, 24))
     _ = player.press(down)
+  }
+}
+
+// Either it's whole, or it's a beginning and then an ellipsis.
+fn is_shown_as(whole: Str, shown: Str) -> Bool {
+  shown == whole or (shown.strip_suffix("…") is some(start) and whole.starts_with(start))
+}
+
+// Checks that `shown` ends in the change's whole number, and returns the wording before that.
+fn wording_in(shown: Str, habit: Habit) -> Text {
+  number = if habit.number == 1 { "" } else { " ({habit.number})" }
+  wording = shown.trim_suffix(number)
+  expect shown.ends_with(number) and is_shown_as("{habit.change}", wording)
+  wording
+}
+
+fn check_step(row: Str, step: Step, spelling: Str) {
+  occasion = "{step.year} {step.site.title} "
+  (spelled, cause) = row.trim_prefix(occasion).cut(' ')
+  expect row.starts_with(occasion) and is_shown_as(spelling, spelled)
+  :changed(habit) = step.cause else return
+  if cause is some(name) {
+    expect wording_in(name, habit) == "…" or spelled == spelling
+  } else {
+    expect habit.number == 1 and spelled.ends_with("…")
+  }
+}
+
+// Returns a player with --seed 7, whose first words are of these sizes.
+fn with_words_of(sizes: [Size], year: Int) -> Player {
+  word_file = sizes.map(size => "{"tapuki".repeat(size)[..size]}").join("\n")
+  var timeline = begun(7, word_file)
+  while timeline.present.world.year < year { timeline.pass_turn() }
+  Player { app: App { timeline }, session: ui.Session.new((80, 24)) }
+}
+
+test "at any width and in any year, a step keeps its year and number, and then its spelling" {
+  set_time_limit(120s)
+  var player = with_words_of([4, 9, 14, 25, 60], 10_100)
+  for leaps in [0, 10, 80, 10] {
+    _ = player.press("<".repeat(leaps))
+    for meaning in 0..5 {
+      player.app.meaning = meaning
+      word = copy player.app.game().world.word(:alder, meaning)
+      (steps, stages) = (word.history().reversed(), word.stages().reversed())
+      for columns in 60..=100 {
+        player.session.resize((columns, 20 + columns % 3 * 10))
+        rows = history_in(player.press())[1..].filter(row => not row.starts_with("…"))
+        expect rows.size >= min(steps.size, 4)
+        for back, row in rows.reversed() { check_step(row, steps[back], written(stages[back])) }
+      }
+    }
+  }
+}
+
+test "however a history's page is wrapped and scrolled, no wording is parted from its number" {
+  set_time_limit(120s)
+  var player = with_words_of([each(14, 25, 60)], 2000)
+  history = player.app.game().world.word(:alder, 0).history()
+  names = history.filter_map(step => {
+    if step.cause is :changed(habit) and habit.number > 1 { some("{habit}") } else { none }
+  })
+
+  expect names.size > 3
+  _ = player.press("h")
+  for columns in 60..=100 {
+    // The page scrolls by rows, so each name has to be on one.
+    player.session.resize((columns, 200))
+    screen = player.press()
+    for name in names { expect screen.contains(name) }
   }
 }
 
