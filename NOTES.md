@@ -33,6 +33,8 @@ None.
 18. The game may write to whatever file I name when I save, and to no other of mine.
 19. Unless I've said yes, saving replaces only what this game last saved or loaded, and `q` leaves only
     a game that its file still holds.
+20. A change's number, year or reach is never shown in part, and its wording is never shown without its
+    number.
 
 ## Other rules that a player would notice
 - The map is the same in every game. Ferries can run on ten crossings, and five are open at the start.
@@ -77,8 +79,9 @@ None.
 - A loan brings the lender's history, and the history of the word that it replaces is dropped.
 - The first change with a wording has that for its name. The second to begin has " (2)" after it, and
   so on, also within one year. It has that name in the list of changes, the news and every history.
-  At 80 by 24, the list shows each name whole, with its reach. Where the history under the map has no
-  room for a name, it shortens the wording and keeps the number. The history's page has it whole.
+  At 80 by 24, the list shows each name whole, with its reach.
+- Under the map, each step that's shown keeps its year and number whole. The wording gives way first, and
+  then the spelling. The history's page has both whole, and never wraps within a name that has a number.
 - A change is catching for 100 years after a village takes it up, beginning with the next turn. A
   word that the village borrows later escapes that change.
 - A word can undergo one change twice, if it's lent from a village that has the change to one that

@@ -2,7 +2,8 @@
 import extra/term_ui as ui
 import extra/tui { Run, Style }
 import ./app { App }
-import ./sounds { written }
+import ./fitting { shortened }
+import ./sounds { Habit, written }
 import ./words { Step, Word }
 
 // One line for the ancestor, and one for each step with the spelling that it left.
@@ -59,19 +60,43 @@ pub fn panel(app: App) {
   }))
 }
 
-// Where a step's line is too long, it's the wording that's cut short, since only the number tells a
-// change from those like it.
+// Where a step's line is too long, the wording is cut short and then the spelling, since only the
+// number tells a change from those like it. A line with no number can just lose its end.
 fn fitted(take line: List<Run>, step: Step, width: Int) -> List<Run> {
-  :changed(habit) = step.cause else return line
-  room = width - line[0].text.char_count() - line[1].text.char_count() - habit.suffix().size
-  line[2].text = tui.truncate("{habit.change}", max(room, 1)) + habit.suffix()
+  habit = numbered_habit(step) else return line
+  room = width - line[0].text.char_count()
+  line[2].text = shortened("{habit.change}", habit.suffix(), room - line[1].text.char_count())
+  if tui.row_width(line) > width {
+    spelling_room = room - line[2].text.char_count()
+    line[1].text = shortened(line[1].text.trim_end(), " ", spelling_room).pad_end(spelling_room)
+  }
+
   line
+}
+
+// Where wrapping would split a change's name, that begins a new row. Otherwise the page could end
+// between the wording and its number.
+fn with_name_unbroken(take line: List<Run>, step: Step, width: Size) -> List<Run> {
+  habit = numbered_habit(step) else return line
+  is_whole = tui.wrap(line, width).any(row => row.any(run => run.text == "{habit}"))
+  if not is_whole { line[1].text = "{line[1].text.trim_end()}\n" }
+  line
+}
+
+fn numbered_habit(step: Step) -> Habit? {
+  if step.cause is :changed(habit) and habit.number > 1 { habit } else { none }
 }
 
 // Shows every step.
 pub fn page(app: App) {
-  rows = lines(app.game().world.word(app.site, app.meaning))
+  word = app.game().world.word(app.site, app.meaning)
+  (rows, history) = (lines(word), word.history())
   ui.panel(title(app), height: :fill, padding: (1, 0), () => {
-    ui.scroll_list("history in {app.site.name}", rows.size, index => ui.styled_text(rows[index]))
+    ui.scroll_list("history in {app.site.name}", rows.size, index => {
+      if index == 0 { return ui.styled_text(rows[0]) }
+      ui.with_size(height: :fit, (width, _) => {
+        ui.styled_text(with_name_unbroken(rows[index], history[index - 1], width))
+      })
+    })
   })
 }

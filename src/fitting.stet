@@ -1,0 +1,14 @@
+// Fitting text to a narrow place. The widgets cut off a line's end, which is where its numbers are.
+import extra/tui
+
+// Shortens `text` to fit in `room` columns with the whole of `kept` after it. At least the ellipsis
+// is left, even if that's too wide.
+pub fn shortened(text: Str, kept: Str, room: Int) -> Text {
+  tui.truncate(text, max(room - tui.display_width(kept), 1)) + kept
+}
+
+test shortened {
+  "began", " 925", 9 => "began 925"
+  "began", " 925", 8 => "beg… 925"
+  "began", " 925", 0 => "… 925"
+}
