@@ -436,6 +436,40 @@ test "the lens of changes shows where one began, and who taught it to whom" {
   }
 }
 
+// The rows of the list of changes, with single spaces.
+fn changes_in(screen: Str) -> List<Text> {
+  screen.lines()
+    .filter_map(line => line.cut_text("││").1)
+    .map(row => row.replace("│", "").replace("▸", "▸ ").words().list().join(" "))
+    .filter(row => not row.is_empty())
+}
+
+test "at 60 by 20, the news has a change's number" {
+  var player = idle_until(185)
+  player.session.resize((60, 20))
+  expect player.press().lines()[10]
+    == "In 185, Cairn began a new habit: a lost as a weak ending (2)"
+}
+
+test "at 60 by 20, the lens of changes has whole years, numbers and reaches, and the chosen name" {
+  var player = idle_until(1000)
+  player.session.resize((60, 20))
+  newest = player.press("\t\t")
+  expect changes_in(newest)[..2] == ["▸ 980 e → a at … (2) 1/10", "975 r → l everywh… 2/10"]
+  expect newest.contains("beg… 980")
+
+  screen = player.press(down.repeat(3))
+  expect changes_in(screen)[3] == "▸ 925 p → f at … (2) 4/10"
+  for text in ["p → f at the start (2)", "beg… 925", "Gull 930", "Gull 935", "Hav… 940"] {
+    expect screen.contains(text)
+  }
+
+  player.session.resize((80, 24))
+  wide = player.press()
+  expect wide.contains("│▸ 925 p → f at the start (2)      4/10 new   │")
+  expect wide.count("p → f at the start (2)") == 1 and wide.contains(" Haven 940 ")
+}
+
 test "the dictionary has the chosen village's words, and puts one on the map" {
   var player = Player()
   screen = player.press("n".repeat(150) + "\td" + left)
