@@ -11,7 +11,7 @@ import ./sounds { Habit, written }
 import ./timeline { Beginning, Timeline }
 import ./vocabulary { is_letter }
 import ./words { Step, Word }
-import ./world { Work }
+import ./world { Wave, Work }
 
 with Fs, Disk, FileInfo, FileControl = FakeDisk.new()
 
@@ -468,6 +468,69 @@ test "at 60 by 20, the lens of changes has whole years, numbers and reaches, and
   wide = player.press()
   expect wide.contains("│▸ 925 p → f at the start (2)      4/10 new   │")
   expect wide.count("p → f at the start (2)") == 1 and wide.contains(" Haven 940 ")
+}
+
+fn check_change_row(row: Str, wave: Wave) {
+  (year, reach) = ("{wave.year} ", " {Site.all.count(site => wave.has_reached(site))}/10")
+  plain = row.trim_prefix("▸ ").trim_suffix(" new")
+  expect plain.starts_with(year) and plain.ends_with(reach)
+  wording = wording_in(plain.trim_prefix(year).trim_suffix(reach), wave.habit)
+  expect not (wording.ends_with("…") and row.ends_with(" new"))
+}
+
+fn check_news(screen: Str, wave: Wave) {
+  opening = "In {wave.year}, {wave.origin.title} began a new habit: "
+  line = screen.lines().first_where(line => line.starts_with(opening)) else panic("no news")
+  _ = wording_in(line.trim_prefix(opening).trim_suffix("."), wave.habit)
+}
+
+// The only numbers on the map are the years in which the change arrived, each after its teacher.
+fn check_arrivals(screen: Str, wave: Wave) {
+  drawn = screen.cut_text("\nIn ").0.lines()[1..].join(" ").char_list()
+  legible = written(drawn.map(cell => if "▀·•▲".chars.has(cell) { ' ' } else { cell }))
+  parts = legible.words().list()
+  pairs = List.filled_by(parts.size - 1, at => (parts[at], parts[at + 1]))
+  arrivals = Site.all.filter_map(site => wave.arrival(site))
+  expect parts.filter_map(part => part.to_int()).sorted()
+    == arrivals.map(arrival => arrival.year).sorted()
+  for arrival in arrivals {
+    teacher = arrival.teacher?.title else "began"
+    expect pairs.any(((word, year)) => is_shown_as(teacher, word) and year == "{arrival.year}")
+  }
+}
+
+test "at any width and in any year, a change's year, number and reach are whole wherever it's shown" {
+  set_time_limit(120s)
+  var player = idle_until(10_100)
+  _ = player.press("\t\t")
+  for leaps in [0, 10, 80, 2, 8] {
+    _ = player.press("<".repeat(leaps))
+    waves = player.app.game().world.waves.reversed()
+    for chosen in 0..8 {
+      for columns in 60..=100 {
+        player.session.resize((columns, 20 + columns % 3 * 10))
+        screen = player.press()
+        rows = changes_in(screen)
+        marked = rows.find_where(row => row.starts_with("▸")) else panic("no row is marked")
+        for at, row in rows { check_change_row(row, waves[chosen - marked + at]) }
+        check_news(screen, waves[0])
+        check_arrivals(screen, waves[chosen])
+        expect screen.contains("{waves[chosen].habit} ") and screen.contains("h history  d ")
+      }
+
+      _ = player.press(down)
+    }
+  }
+}
+
+test "the news has every change's number, on a narrow screen too" {
+  set_time_limit(120s)
+  var player = idle_until(50)
+  for turn in 0..600 {
+    player.app.timeline.pass_turn()
+    player.session.resize((60 + turn % 5, 20))
+    check_news(player.press(), player.app.game().world.waves.last() else panic("no change yet"))
+  }
 }
 
 test "the dictionary has the chosen village's words, and puts one on the map" {
