@@ -1,7 +1,8 @@
 # Notes
 
 ## Open questions
-None.
+- Does rule 20 reach what's behind a dialog? For now it doesn't. A dialog covers the middle of the map
+  and the news, so its edge can fall within a year or a number until it's closed.
 
 ## Rules that must always hold
 1. Every village begins with the same hundred words, and those that I supply are among them.
@@ -82,6 +83,11 @@ None.
   At 80 by 24, the list shows each name whole, with its reach.
 - Under the map, each step that's shown keeps its year and number whole. The wording gives way first, and
   then the spelling. The history's page has both whole, and never wraps within a name that has a number.
+- Each row of the list of changes keeps its year, number and reach whole. Once its padding is used up,
+  "new" gives way, and then the wording. If the chosen change's name is shortened there, the list's lower
+  border has it whole. On the map, the word before a year is shortened. The news drops its full stop, and
+  then shortens the wording.
+- All of that holds from 60 by 20 up, to the year 10,000 at least. Whatever is shortened ends in "…".
 - A change is catching for 100 years after a village takes it up, beginning with the next turn. A
   word that the village borrows later escapes that change.
 - A word can undergo one change twice, if it's lent from a village that has the change to one that

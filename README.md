@@ -47,7 +47,8 @@ by its own key gives no refund. Once a turn has passed, a move has shaped the wo
 reaches it: go back to its year and play on from there.
 
 Two changes can read alike and yet have begun separately. The second to begin has "(2)" after it, the
-third "(3)", and so on.
+third "(3)", and so on. A narrow terminal shortens a change's wording and keeps its number. If the list
+of changes shortens the chosen one's name, its lower border has it whole.
 
 An earlier year is shown as it arrived, before your moves in it. Space and `n` then pass through what
 happened, as far as the present. A saved game has all of its past, and needs no file of words:
@@ -61,7 +62,7 @@ home folder.
 
 - The game reads the file last saved or loaded again just before it replaces it or quits, and asks if
   it has changed. A change in the instant after the game has looked may be missed.
-- Long words are cut short on the map and in the dictionary. A word's history has it whole.
+- Long words are cut short on the map, under it and in the dictionary. The history's page has them whole.
 - Understanding goes by the first twelve sounds of each word.
 - The aims are tuned for invented words, so your own can make them easier or harder.
 - Loading plays the game again from its moves, which takes about a second for 5,000 years. Every year is
@@ -150,7 +151,8 @@ do, and not that anything happens in it.
   coins that are taken, and the words and histories that are shown with the game's. Another replays
   every history of six whole games from its text, with a separate reading of the rules. Three of them
   have long vowels.
-- That different changes have different names on the screen, and that the names fit.
+- That different changes have different names on the screen, and that a change's number, year and reach
+  stay whole, at 60 to 100 columns and up to the year 10,100.
 - Which letters are vowels, that each can drift, and the amounts of the prices and the income.
 - Reading the player's words, inventing the rest, respelling them, asking before they're dropped, and
   handing them from the first screen to the game.

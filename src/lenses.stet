@@ -5,6 +5,7 @@ import ./app { App }
 import ./chart { Site, site_count }
 import ./drift
 import ./etymology
+import ./fitting { shortened }
 import ./map { Caption }
 import ./sounds { Habit, written }
 import ./world { Wave, years_per_turn }
@@ -13,6 +14,7 @@ const group_colors: [u8; site_count] = [230, 153, 218, 157, 222, 183, 123, 216, 
 const catching_color = Color.numbered(214)
 const settled_color = Color.numbered(230)
 const unreached_color = Color.numbered(245)
+const chosen_style = Style { color: :yellow }
 
 // How many words of each tongue its row shows.
 const sample_size = 5
@@ -58,7 +60,7 @@ fn tongue_captions(app: App) -> List<Caption> {
 fn tongues_panel(app: App) {
   tongues = app.game().survey.tongues()
   title = "Tongues, and how well {app.site.title} follows them"
-  list_panel(title, tongues.size, app.game().survey.tongue_of(app.site), index => {
+  list_panel(title, tongues.size, app.game().survey.tongue_of(app.site), (index, _) => {
     speakers = tongues[index]
     others = if speakers.size > 1 { "+{speakers.size - 1}" } else { "" }
     sample = app.game().world.words(speakers[0])[..sample_size].map(word => written(word.spelling))
@@ -82,7 +84,8 @@ fn change_caption(app: App, site: Site) -> Caption {
   wave = app.game().world.waves.get(app.wave_shown()) else return unreached
   arrival = wave.arrival(site) else return unreached
   Caption {
-    text: "{arrival.teacher?.title else "began"} {arrival.year}",
+    text: arrival.teacher?.title else "began",
+    kept: " {arrival.year}",
     color: if will_be_catching(app, wave, site) { catching_color } else { settled_color },
   }
 }
@@ -95,35 +98,54 @@ fn changes_panel(app: App) {
     return ui.panel(title, width: :fill, height: :fill, () => ui.label("No sound has changed yet."))
   }
 
-  list_panel(title, waves.size, waves.size - 1 - app.wave_shown(), index => {
+  (chosen, name) = (waves.size - 1 - app.wave_shown(), "{waves[app.wave_shown()].habit}")
+  list_panel(title, waves.size, chosen, name, (index, width) => {
     wave = waves[waves.size - 1 - index]
     reach = Site.all.count(site => wave.has_reached(site))
     is_spreading = reach < site_count and Site.all.any(site => will_be_catching(app, wave, site))
-    change_row(wave.year, wave.habit, reach, is_spreading)
+    change_row(wave.year, wave.habit, reach, is_spreading, width)
   })
 }
 
-// A long name takes up the padding before its reach, and only then pushes that to the right.
-fn change_row(year: Int, habit: Habit, reach: Int, is_spreading: Bool) -> List<Run> {
-  share = "{reach}/{site_count}"
+// A long name takes up the padding before its reach, and only then pushes that to the right. Where
+// the row is too wide even with no padding, "new" gives way, and then the wording.
+fn change_row(year: Int, habit: Habit, reach: Int, is_spreading: Bool, width: Int) -> List<Run> {
+  (date, share, flag) = ("{year} ".pad_start(5), " {reach}/{site_count}", " new")
+  var room = width - date.size - share.size
+  is_flagged = is_spreading and "{habit}{flag}".char_count() <= room
+  if is_flagged { room -= flag.size }
+  name = shortened("{habit.change}", habit.suffix(), room)
   [
-    Run { text: "{year} ".pad_start(5), style: Style { dim: true } },
-    Run { text: "{habit} ".pad_end(32 - share.size) + share },
-    Run { text: if is_spreading { " new" } else { "" }, style: Style { color: catching_color } },
+    Run { text: date, style: Style { dim: true } },
+    Run { text: name.pad_end(min(32 - share.size, room)) + share },
+    Run { text: if is_flagged { flag } else { "" }, style: Style { color: catching_color } },
   ]
 }
 
-// Shows the rows around the chosen one.
-fn list_panel(title: Str, count: Size, chosen: Size, row: fn(Size) -> List<Run>) {
-  ui.panel(title, width: :fill, height: :fill, () => ui.with_size((_, height) => {
-    first = max(min(chosen - height / 2, count - height), 0)
-    for index in first..min(first + height, count) {
-      marker = Run {
-        text: if index == chosen { "▸" } else { " " },
-        style: Style { color: :yellow },
+// Shows the rows around the chosen one. `row` is given a row's position and its width. If the
+// chosen row doesn't have the whole of `chosen_name`, that goes on the lower border.
+fn list_panel(
+  title: Str,
+  count: Size,
+  chosen: Size,
+  chosen_name: Str = "",
+  row: fn(Size, Int) -> List<Run>,
+) {
+  ui.panel(title, width: :fill, height: :fill, () => {
+    var has_name = true
+    ui.with_size((width, height) => {
+      first = max(min(chosen - height / 2, count - height), 0)
+      for index in first..min(first + height, count) {
+        marker = Run { text: if index == chosen { "▸" } else { " " }, style: chosen_style }
+        runs = row(index, width - 1)
+        if index == chosen { has_name = runs.any(run => run.text.contains(chosen_name)) }
+        ui.styled_text([marker] + runs, wraps: false)
       }
+    })
 
-      ui.styled_text([marker] + row(index), wraps: false)
+    // A name that's wider than the panel spreads to the left, over the next one's border.
+    if not has_name {
+      ui.overlay(:below, () => ui.label(" {chosen_name} ", style: chosen_style))
     }
-  }))
+  })
 }

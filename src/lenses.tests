@@ -1,10 +1,12 @@
 import ./sounds { Change, Outcome, Place }
 
 // The list has 47 columns of an 80 by 24 screen.
-fn listed(row: [Run]) -> Text {
+fn listed(row: fn(Int) -> List<Run>) -> Text {
   var session = ui.Session.new((47, 3))
   session
-    .render((edit provider) => with ui.View = edit provider { list_panel("", 1, 0, _ => copy row) })
+    .render((edit provider) => with ui.View = edit provider {
+      list_panel("", 1, 0, (_, width) => row(width))
+    })
     .text()
 }
 
@@ -14,9 +16,23 @@ test "the list has room for any name and its reach, long after the verdict too" 
   for (year, number) in [(5, 1), (995, 9), (9995, 99), (99_995, 999)] {
     habit = Habit { change: Change { from: 'ŋ', to, place }, number: u32(number) }
     for reach in [9, 10] {
-      shown = listed(change_row(year, habit, reach, reach < 10)).words().list().join(" ")
+      shown =
+        listed(width => change_row(year, habit, reach, reach < 10, width)).words().list().join(" ")
       expect shown.contains("{year} {habit} {reach}/10")
       if year < 10_000 { expect shown.contains("/10 new") == (reach < 10) }
     }
   }
+}
+
+test "a row gives up its padding, then the word new, and then its wording" {
+  habit = Habit { change: Change { from: 'p', to: :one('f'), place: :first }, number: 2 }
+  (width, text) = each(
+    (41, " 925 p → f at the start (2)      4/10 new"),
+    (36, " 925 p → f at the start (2) 4/10 new"),
+    (35, " 925 p → f at the start (2)    4/10"),
+    (32, " 925 p → f at the start (2) 4/10"),
+    (31, " 925 p → f at the sta… (2) 4/10"),
+  )
+
+  expect change_row(925, habit, 4, true, width).map(run => run.text).join("") == text
 }

@@ -2,10 +2,12 @@
 import math { pi }
 import extra/tui { Color, Frame, Style }
 import ./chart { Lane, Site }
+import ./fitting { shortened }
 import ./world { World, years_per_turn }
 
-// What's written under a village's name, and on what color.
-pub data Caption { text: Text, color: Color }
+// What's written under a village's name, and on what color. `kept` follows the text, and stays
+// whole where that's shortened.
+pub data Caption { text: Text, kept: Text = "", color: Color }
 
 table Ground | color: Color {
   deep       | :numbered(17)
@@ -134,10 +136,11 @@ fn draw_village(edit frame: Frame, world: World, site: Site, is_selected: Bool, 
   }
 
   room = frame.columns * caption_width / 100
-  text = if tui.display_width(caption.text) + 2 <= room {
-    " {caption.text} "
+  padded = " {caption.text}{caption.kept} "
+  text = if tui.display_width(padded) <= room {
+    padded
   } else {
-    tui.truncate(caption.text, room)
+    shortened(caption.text, caption.kept, room)
   }
 
   put_label(edit frame, site, row, text, Style { color: :numbered(16), background: caption.color })

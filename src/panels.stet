@@ -2,6 +2,7 @@
 import extra/term_ui as ui
 import extra/tui { Run, Style }
 import ./app { App }
+import ./fitting { shortened }
 import ./world { Work }
 
 const key_style = Style { color: :cyan, bold: true }
@@ -54,7 +55,9 @@ pub fn news(app: App, columns: Int) {
   wave = app.game().world.waves.last()
     else return ui.label("The settlers have landed. Space starts and stops the years.")
 
-  ui.label("In {wave.year}, {wave.origin.title} began a new habit: {wave.habit}.")
+  wording = "In {wave.year}, {wave.origin.title} began a new habit: {wave.habit.change}"
+  sentence = shortened(wording, wave.habit.suffix(), columns)
+  ui.label(if tui.display_width(sentence) < columns { "{sentence}." } else { sentence })
 }
 
 // Each pair is a key and what it does.

@@ -467,7 +467,7 @@ test "at 60 by 20, the lens of changes has whole years, numbers and reaches, and
   player.session.resize((80, 24))
   wide = player.press()
   expect wide.contains("│▸ 925 p → f at the start (2)      4/10 new   │")
-  expect wide.count("p → f at the start (2)") == 1 and wide.contains(" Haven 940 ")
+  expect wide.count("p → f at the start (2)") == 1 and wide.contains("Haven 940")
 }
 
 fn check_change_row(row: Str, wave: Wave) {
@@ -487,7 +487,14 @@ fn check_news(screen: Str, wave: Wave) {
 // The only numbers on the map are the years in which the change arrived, each after its teacher.
 fn check_arrivals(screen: Str, wave: Wave) {
   drawn = screen.cut_text("\nIn ").0.lines()[1..].join(" ").char_list()
-  legible = written(drawn.map(cell => if "▀·•▲".chars.has(cell) { ' ' } else { cell }))
+  var legible = ""
+  for at, cell in drawn {
+    // Two neighbors' captions can touch.
+    if at > 0 and drawn[at - 1].is_digit() and not cell.is_digit() { legible.push(' ') }
+    legible.push_char(if "▀·•▲".chars.has(cell) { ' ' } else { cell })
+  }
+
+  legible = legible.replace("not here", " ")
   parts = legible.words().list()
   pairs = List.filled_by(parts.size - 1, at => (parts[at], parts[at + 1]))
   arrivals = Site.all.filter_map(site => wave.arrival(site))
@@ -515,7 +522,8 @@ test "at any width and in any year, a change's year, number and reach are whole 
         for at, row in rows { check_change_row(row, waves[chosen - marked + at]) }
         check_news(screen, waves[0])
         check_arrivals(screen, waves[chosen])
-        expect screen.contains("{waves[chosen].habit} ") and screen.contains("h history  d ")
+        expect screen.lines().any(line => "{line} ".contains(" {waves[chosen].habit} "))
+        expect screen.contains("h history  d ") and screen.contains("? help  q quit")
       }
 
       _ = player.press(down)
