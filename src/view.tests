@@ -1062,7 +1062,7 @@ test "whatever happens to the files, a player is asked just when something could
       :save(seat, slot, says_yes) =>
         players[Int(seat)].save_as(slot.name, says_yes, edit kept[Int(seat)])
       :quit(seat) => players[Int(seat)].try_quitting(kept[Int(seat)])
-      :remove(slot) => _ = Fs.files.swap_remove(slot.name)
+      :remove(slot) => io.remove("./{slot.name}")
       :copy_over(from, to) => if Fs.files.has(from.name) {
         Fs.write_file(to.name, copy Fs.files[from.name])
       }
