@@ -1,5 +1,5 @@
 // What a whole turn may do to the world, judged by the world before and after it. The numbers of
-// years are from NOTES.md, and not the code's constants, so that a slip in those is caught.
+// years are from README.md, and not the code's constants, so that a slip in those is caught.
 import ./chart { Site }
 import ./vocabulary { Meaning }
 import ./world { Wave, World }
