@@ -1,5 +1,5 @@
 import ./chart { Lane }
-import ./helpers { settled }
+import ./helpers { new_world }
 import ./sounds { Change, written }
 import ./words { Step, Word }
 import ./world { Work }
@@ -10,7 +10,7 @@ fn pass_turns(edit world: World, count: Int, edit rng: Rng) {
 
 // Returns a world whose hundred words are all spelled alike.
 fn speaking(word: Str) -> World {
-  settled(List.filled_by(word_count, n => "thing {n} = {word}").join("\n"))
+  new_world(List.filled_by(word_count, n => "thing {n} = {word}").join("\n"))
 }
 
 fn can_meet(works: Set<Work>, a: Site, b: Site) -> Bool {
@@ -93,7 +93,7 @@ test "whatever the player does, changes and words move only by contact" (
   toggles: Toggles,
 ) {
   set_time_limit(120s)
-  var world = settled(seed: seed), rng = random.new(seed)
+  var world = new_world(seed: seed), rng = random.new(seed)
   for work in toggles {
     if world.has(work) { world.close(work) } else { world.open(work) }
     for _ in 0..2 {
@@ -105,7 +105,7 @@ test "whatever the player does, changes and words move only by contact" (
 }
 
 test "every turn of a busy thousand years keeps the rules" {
-  var world = settled(), rng = random.new(each(1, 2))
+  var world = new_world(), rng = random.new(each(1, 2))
   for site in Site.all { world.open(:market(site)) }
   for _ in 0..200 {
     work = Work.ferry(Lane.all[rng.below(Lane.all.size)])
@@ -120,7 +120,7 @@ test "every turn of a busy thousand years keeps the rules" {
 }
 
 test "with no ferries, nothing ever leaves its island" {
-  var world = settled(), rng = random.new(each(1, 2, 3))
+  var world = new_world(), rng = random.new(each(1, 2, 3))
   for site in Site.all { world.open(:market(site)) }
   pass_turns(edit world, 200, edit rng)
   for site in Site.all {
@@ -151,7 +151,7 @@ test "a village that has a change doesn't take it up again, however long it's ca
 }
 
 test "a change is catching from the turn after it arrives, for a hundred years" {
-  var world = settled()
+  var world = new_world()
   world.start_change(:alder, Change { from: 'p', to: :one('f'), place: :anywhere })
   expect [0, 5, 100, 105].map(year => is_catching(world.waves[0], :alder, year))
     == [false, true, true, false]
@@ -177,9 +177,9 @@ fn copying(works: [Work], understood: World) -> (Int, Int) {
 }
 
 test "a school stops its own village from copying, and not others from copying it" {
-  (habits, loans) = copying([:school(:brine)], settled())
+  (habits, loans) = copying([:school(:brine)], new_world())
   expect habits < 5 and loans < 10
-  (taught, lent) = copying([:school(:alder)], settled())
+  (taught, lent) = copying([:school(:alder)], new_world())
   expect taught > 20 and lent > 60
 }
 
@@ -192,7 +192,7 @@ test "habits need understanding, and loans don't" {
 
 // The average understanding after a thousand years with every ferry, and these works too.
 fn understanding_with(works: [Work], seed: Int) -> Int {
-  var world = settled(seed: seed), rng = random.new(seed)
+  var world = new_world(seed: seed), rng = random.new(seed)
   for lane in Lane.all { world.open(:ferry(lane)) }
   for work in works { world.open(work) }
   pass_turns(edit world, 200, edit rng)

@@ -2,7 +2,7 @@
 import random
 import ./chart { Lane, Site }
 import ./game { Game }
-import ./helpers { settled }
+import ./helpers { new_world }
 import ./sounds { Change, Outcome, Place }
 
 fn kind(letter: Char?) -> Str {
@@ -66,7 +66,7 @@ test "after a thousand years, every history as it's shown replays to the word as
   set_time_limit(120s)
   seed = each(1, 2, 3)
   long_vowels = each("", "\nmāter\ntāne\nkē\nke\nī\nkōrero\npūpū")
-  settlers = settled("a\nstrength\ncafé\nqueue\nhh{long_vowels}", seed).vocabulary
+  settlers = new_world("a\nstrength\ncafé\nqueue\nhh{long_vowels}", seed).vocabulary
   var game = Game.new(settlers, :trade, random.new(seed)), loans = 0, changes = 0
   for turn in 0..200 {
     if turn % 7 == 0 { _ = game.toggle(:ferry(Lane.all[turn % Lane.all.size])) }

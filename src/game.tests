@@ -1,13 +1,9 @@
 import fnv
-import ./helpers { seeded, settled }
+import ./helpers { new_game, new_timeline }
 import ./sounds { written }
 
-fn started(aim: Aim = :trade, seed: Int = 1) -> Game {
-  Game.new(settled(seed: seed).vocabulary, aim, random.new(seed))
-}
-
 test "a work is paid for when it opens, and closing it is free" {
-  var game = started()
+  var game = new_game(1)
   expect game.toggle(:market(:eddy)) == :opened and game.coins == 10
   expect game.price(:market(:fern)) == 100 and game.price(:school(:fern)) == 30
   expect game.toggle(:ferry(:alder_cairn)) == :too_dear and game.coins == 10
@@ -16,7 +12,7 @@ test "a work is paid for when it opens, and closing it is free" {
 }
 
 test "each market or school that's open makes the next dearer, until it closes" {
-  var game = started()
+  var game = new_game(1)
   game.coins = 10_000
   for count, site in Site.all {
     expect game.price(:market(site)) == 50 + 50 * count
@@ -30,14 +26,14 @@ test "each market or school that's open makes the next dearer, until it closes" 
 }
 
 test "a ferry earns only as far as its ends understand each other" {
-  var game = started()
+  var game = new_game(1)
   for _ in 0..200 { game.pass_turn() }
   understood = first_ferries.sum(lane => game.survey.between(lane.west, lane.east))
   expect understood < 500 and game.income() == 1 + understood / 100
 }
 
 test "ferries earn by their traffic, and fishing goes on without them" {
-  var game = started()
+  var game = new_game(1)
   expect game.income() == 6
   _ = game.toggle(:market(:eddy))
   expect game.income() == 8
@@ -47,7 +43,7 @@ test "ferries earn by their traffic, and fishing goes on without them" {
 }
 
 test "the aim is judged once, in the year 1000, and the game goes on" {
-  var game = started()
+  var game = new_game(1)
   while game.world.year < 995 {
     game.pass_turn()
     expect game.survey == Survey.new(game.world)
@@ -63,8 +59,7 @@ test "the aim is judged once, in the year 1000, and the game goes on" {
 }
 
 test "with --seed 1 and no moves, Dune takes up two changes that read alike in 905" {
-  var game = seeded(1)
-  while game.world.year < 905 { game.pass_turn() }
+  game = new_timeline(1, year: 905).present
   alike = game.world.waves.filter(wave => {
     "{wave.habit.change}" == "a → o as first vowel" and wave.arrival(:dune)?.year == 905
   })
@@ -73,8 +68,7 @@ test "with --seed 1 and no moves, Dune takes up two changes that read alike in 9
 }
 
 test "with --seed 7 and no moves, the year 1000 is as it has always been" {
-  var game = seeded(7)
-  while game.world.year < 1000 { game.pass_turn() }
+  game = new_timeline(7, year: 1000).present
   expect game.world.waves.size == 134 and game.coins == 898
   expect game.survey.tongues().size == 9 and game.survey.average() == 30
   expect written(game.world.word(:alder, 0).spelling) == "aröž"
@@ -83,7 +77,7 @@ test "with --seed 7 and no moves, the year 1000 is as it has always been" {
 
 // Plays a thousand years with a move in every tenth turn, and returns a hash of all that happened.
 fn fingerprint(seed: Int, word_file: Str) -> u32 {
-  var game = seeded(seed, word_file)
+  var game = new_game(seed, word_file)
   for at, site in Site.all {
     for work in [
       Work.ferry(Lane.all[at]),
@@ -118,7 +112,7 @@ test "a game with no long vowel goes as it always has" {
 fn wins(aim: Aim, plan: [Work]) -> Int {
   var count = 0
   for seed in 1..=10 {
-    var game = started(aim, seed)
+    var game = new_game(seed, aim: aim)
     while game.has_won is none {
       if plan.first_where(work => not game.world.has(work)) is some(work) { _ = game.toggle(work) }
       game.pass_turn()

@@ -7,28 +7,34 @@ import ./timeline { Beginning, Timeline }
 import ./vocabulary { Entry }
 import ./world { World }
 
-fn entries_in(word_file: Str) -> List<Entry> {
-  vocabulary.parse(word_file) catch bad { panic("line {bad.number}: {bad.mistake}") }
+// What the first screen settles with this --seed and --words, if no word is respelled.
+fn beginning_with(seed: Int, word_file: Str, aim: Aim) -> Beginning {
+  supplied = vocabulary.parse(word_file) catch bad { panic("line {bad.number}: {bad.mistake}") }
+  var rng = random.new(seed)
+  words = vocabulary.complete(supplied, edit rng)
+  Beginning { seed, words, aim, rng }
 }
 
-// Returns a world whose first words are those of `word_file`.
-pub fn settled(word_file: Str = "", seed: Int = 1) -> World {
-  var rng = random.new(seed)
-  World.new(vocabulary.complete(entries_in(word_file), edit rng))
+// Just the villages and their words, with no ferries.
+pub fn new_world(word_file: Str = "", seed: Int = 1) -> World {
+  World.new(beginning_with(seed, word_file, :trade).words)
 }
 
-// Returns the game that begins with this --seed and --words.
-pub fn seeded(seed: Int, word_file: Str = "") -> Game {
-  var rng = random.new(seed)
-  settlers = vocabulary.complete(entries_in(word_file), edit rng)
-  Game.new(settlers, :trade, rng)
+// A game in year 0, which keeps no earlier years as it goes on.
+pub fn new_game(seed: Int, word_file: Str = "", aim: Aim = :trade) -> Game {
+  beginning = beginning_with(seed, word_file, aim)
+  Game.new(beginning.words, aim, beginning.rng)
 }
 
-// The same game, with a timeline to keep its years.
-pub fn begun(seed: Int, word_file: Str = "", aim: Aim = :trade) -> Timeline {
-  var rng = random.new(seed)
-  words = vocabulary.complete(entries_in(word_file), edit rng)
-  Timeline.new(Beginning { seed, words, aim, rng })
+// The same game with all of its years, played to `year` with no moves.
+pub fn new_timeline(seed: Int, word_file: Str = "", aim: Aim = :trade, year: Int = 0) -> Timeline {
+  var timeline = Timeline.new(beginning_with(seed, word_file, aim))
+  play_to(edit timeline, year)
+  timeline
+}
+
+pub fn play_to(edit timeline: Timeline, year: Int) {
+  while timeline.present.world.year < year { timeline.pass_turn() }
 }
 
 // What a game has, as text, which can't share anything with a game that goes on.

@@ -3,7 +3,7 @@ import sockets { FakeSignals }
 import system { FakeDisk, FakeEnv, FakeLog, FakeStdin, FakeStdout }
 import unix { FakeTerminal }
 import extra/tui
-import ./helpers { begun }
+import ./helpers { new_timeline }
 
 with Env = FakeEnv.new(),
   Fs, Disk, FileInfo, FileControl = FakeDisk.new(),
@@ -87,11 +87,7 @@ test "a bad or missing file of words is reported before the screen is taken" {
   expect Stdout.out.is_empty()
 }
 
-fn saved_in(year: Int) -> List<u8> {
-  var timeline = begun(7)
-  while timeline.present.world.year < year { timeline.pass_turn() }
-  savefile.encode(timeline)
-}
+fn saved_in(year: Int) -> List<u8> { savefile.encode(new_timeline(7, year: year)) }
 
 test "a loaded game opens paused in its present, without the first screen or the verdict" {
   run_as_written()
@@ -131,7 +127,7 @@ test "a loaded game has its own seed and words" {
 
 // Runs the program, types each step's keys a second apart, and returns its exit code and the last
 // screen that it drew.
-fn played(arguments: [Text], steps: [Text]) -> (u8, Text) {
+fn run_main(arguments: [Text], steps: [Text]) -> (u8, Text) {
   Env.arguments = copy arguments
   Stdout.out.clear()
   for at, keys in steps { Stdin.after(1s * (at + 1), keys) }
@@ -145,13 +141,13 @@ fn played(arguments: [Text], steps: [Text]) -> (u8, Text) {
 fn save_babel() {
   Fs.files["words.txt"] = copy "man = tāne".bytes
   keys = "\x1b[Cezuzu\rb\rm" + "n".repeat(40) + "<w\r"
-  (code, screen) = played(["--seed", "7", "--words", "words.txt"], [keys, "q"])
+  (code, screen) = run_main(["--seed", "7", "--words", "words.txt"], [keys, "q"])
   expect code == 0 and screen.contains("Saved as islands-7.game.")
   _ = Fs.files.swap_remove("words.txt")
 }
 
 // Returns the screen after the keys, in the game that `save_babel` saved.
-fn loaded(keys: Text) -> Text { played(["--load", "islands-7.game"], [keys, "\x03"]).1 }
+fn loaded(keys: Text) -> Text { run_main(["--load", "islands-7.game"], [keys, "\x03"]).1 }
 
 test "a saved game needs no file of words, has all of its past, and goes on as it would have" {
   run_as_written()
@@ -173,20 +169,20 @@ test "a saved game needs no file of words, has all of its past, and goes on as i
 test "a loaded game quits at once, and saves over its own file without asking" {
   run_as_written()
   Fs.files["old.game"] = saved_in(10)
-  expect played(["--load", "old.game"], [",", "q"]).0 == 0
-  expect played(["--load", "old.game"], ["nqw", "\r"]).0 == 0
+  expect run_main(["--load", "old.game"], [",", "q"]).0 == 0
+  expect run_main(["--load", "old.game"], ["nqw", "\r"]).0 == 0
   expect Fs.files["old.game"] == saved_in(15)
 }
 
 test "a move that's taken back leaves a game saved, and one that was saved can be taken back" {
   run_as_written()
   keys = "\r" + "n".repeat(10) + "\x1b[C".repeat(3) + "mw\r"
-  expect played(["--seed", "7"], [keys, "su", "q"]).0 == 0
+  expect run_main(["--seed", "7"], [keys, "su", "q"]).0 == 0
 
   screen = loaded("u")
   expect screen.contains("Year 50 paused  111 coins +5") and not screen.contains("Dune $")
   expect loaded("uq").contains("The game isn't saved.")
-  expect played(["--load", "islands-7.game"], ["uw\r", "q"]).0 == 0
+  expect run_main(["--load", "islands-7.game"], ["uw\r", "q"]).0 == 0
   expect Fs.files["islands-7.game"] == saved_in(50)
 }
 
@@ -200,7 +196,7 @@ test "a save writes to the file that's named, and to no other" {
   var expected = copy Fs.files
   name = each("new.game", "far/new.game")
   expected[name] = saved_in(15)
-  expect played(["--load", "old.game"], ["nmuw\x15{name}\r", "q"]).0 == 0 and Fs.files == expected
+  expect run_main(["--load", "old.game"], ["nmuw\x15{name}\r", "q"]).0 == 0 and Fs.files == expected
 }
 
 test "after a save has failed, quitting still asks" {
@@ -215,5 +211,5 @@ test "Ctrl-C works in every dialog" {
   run_as_written()
   Fs.files["islands-7.game"] = [1]
   keys = each("e", "ezuzu\rq", "\rq", "\rn,r", "\rw", "\rw\r")
-  expect played(["--seed", "7"], [keys, "\x03"]).0 == 130 and Fs.files["islands-7.game"] == [1]
+  expect run_main(["--seed", "7"], [keys, "\x03"]).0 == 130 and Fs.files["islands-7.game"] == [1]
 }

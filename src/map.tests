@@ -1,8 +1,8 @@
-import ./helpers { settled }
+import ./helpers { new_world }
 
 test "no village's name, marks or caption are covered or off the edge, on a map of any size" {
   set_time_limit(120s)
-  var world = settled()
+  var world = new_world()
   for site in Site.all {
     world.open(:market(site))
     world.open(:school(site))

@@ -1,4 +1,4 @@
-import ./helpers { settled }
+import ./helpers { new_world }
 import ./vocabulary { is_letter }
 
 test "every letter can change wherever it is, and becomes only letters" {
@@ -25,7 +25,7 @@ test "no change brings a long vowel to a word that has none" {
 
 test "a long vowel drifts, even where only its length tells two words apart" {
   (long, short) = each(('ā', 'a'), ('ē', 'e'), ('ī', 'i'), ('ō', 'o'), ('ū', 'u'))
-  var world = settled("k{short}ne\nk{long}ne\nm{long}ter\nt{long}pu\nw{long}hi\nr{long}")
+  var world = new_world("k{short}ne\nk{long}ne\nm{long}ter\nt{long}pu\nw{long}hi\nr{long}")
   var rng = random.new(1)
   for _ in 0..1000 {
     if choose(world.words(:alder), edit rng) is some(change) { world.start_change(:alder, change) }
@@ -44,13 +44,13 @@ test "no change is listed twice, or does nothing" {
 
 test "a village only starts a change that matches one of its words" (seed: Int) {
   var rng = random.new(seed)
-  world = settled(seed: seed)
+  world = new_world(seed: seed)
   change = choose(world.words(:alder), edit rng) else return
   expect world.words(:alder).any(word => change.matches(word.spelling))
 }
 
 test "after two hundred changes, words can still be said and told apart" {
-  var world = settled(seed: each(1, 2, 3)), rng = random.new(7)
+  var world = new_world(seed: each(1, 2, 3)), rng = random.new(7)
   for _ in 0..200 {
     if choose(world.words(:alder), edit rng) is some(change) { world.start_change(:alder, change) }
   }

@@ -1,9 +1,9 @@
 import ./chart { Site }
-import ./helpers { begun, described }
+import ./helpers { described, new_timeline, play_to }
 import ./vocabulary { Entry }
 
-fn played() -> Timeline {
-  var timeline = begun(7, "man = tāne\nit’s 日本 = iʻa", :babel)
+fn game_with_moves() -> Timeline {
+  var timeline = new_timeline(7, "man = tāne\nit’s 日本 = iʻa", :babel)
   for turn in 0..30 {
     _ = timeline.toggle(:school(Site.all[turn % 3]))
     timeline.pass_turn()
@@ -14,7 +14,7 @@ fn played() -> Timeline {
 }
 
 test "a game reads back with every year and the moves of its present, and goes on the same" {
-  var original = played()
+  var original = game_with_moves()
   var loaded = decode(encode(original))
   expect loaded.beginning.seed == 7 and loaded.moves == original.moves
   for _ in 0..20 {
@@ -28,14 +28,14 @@ test "a game reads back with every year and the moves of its present, and goes o
 }
 
 test "a file that's cut short anywhere, or has more at its end, is refused" {
-  file = encode(played())
+  file = encode(game_with_moves())
   for size in 0..signature.size { expect decode(file[..size]) fails :not_a_game }
   for size in signature.size..file.size { expect decode(file[..size]) fails :damaged }
   expect decode(concat([file, "\n"])) fails :damaged
 }
 
 test "a file with any bit flipped is refused" {
-  var file = encode(played())
+  var file = encode(game_with_moves())
   for at in 0..file.size {
     for bit in [u8(1), 2, 4, 8, 16, 32, 64, 128] {
       file[at] = file[at] ^ bit
@@ -47,7 +47,7 @@ test "a file with any bit flipped is refused" {
 
 // Returns a file with a true checksum, whatever it holds.
 fn forged(moves: List<Moves> = [[]], first_word: Entry? = none) -> List<u8> {
-  var beginning = copy begun(7).beginning.value
+  var beginning = copy new_timeline(7).beginning.value
   if first_word is some(entry) { beginning.words[0] = entry }
   sealed(bytes.encode(Contents { beginning, moves }))
 }
@@ -71,7 +71,8 @@ test "a file with a word that no player could have brought is refused" {
 test "whatever is under a true checksum, a file is refused or is a game by the rules" (
   edits: List<(u16, u8)>,
 ) {
-  var body = bytes.encode(Contents { beginning: begun(7).beginning, moves: [[:market(:dune)], []] })
+  var body =
+    bytes.encode(Contents { beginning: new_timeline(7).beginning, moves: [[:market(:dune)], []] })
   for (at, byte) in edits.first_items(3) { body[body.size - 1 - Int(at) % body.size] = byte }
   var timeline = decode(sealed(body)) catch _ { return }
   timeline.pass_turn()
@@ -91,7 +92,7 @@ test "a file from before moves could be taken back loads as the game that it was
   expect timeline.moves[20] == [:market(:dune), :ferry(:dune_eddy)]
   expect timeline.moves[40] == [:ferry(:dune_eddy), :school(:dune), :market(:dune)]
 
-  while timeline.present.world.year < 1000 { timeline.pass_turn() }
+  play_to(edit timeline, 1000)
   game = timeline.present
   expect (game.world.waves.size, game.coins, game.survey.average()) == (129, 748, 29)
 }

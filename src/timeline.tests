@@ -1,8 +1,8 @@
 import ./chart { Site }
-import ./helpers { begun, described, seeded }
+import ./helpers { described, new_game, new_timeline }
 
 test "each year is kept as it arrived, before the moves in it" {
-  var timeline = begun(7), plain = seeded(7), arrived = List<Text>()
+  var timeline = new_timeline(7), plain = new_game(7), arrived = List<Text>()
   for turn in 0..40 {
     arrived.push(described(plain))
     work = if turn % 3 == 0 { Work.market(:dune) } else { Work.school(Site.all[turn % 10]) }
@@ -16,7 +16,7 @@ test "each year is kept as it arrived, before the moves in it" {
 }
 
 test "a move is kept with its year, unless it's refused" {
-  var timeline = begun(7)
+  var timeline = new_timeline(7)
   expect timeline.toggle(:market(:dune)) == :opened and timeline.toggle(:school(:dune)) == :too_dear
   timeline.pass_turn()
   timeline.pass_turn()
@@ -25,7 +25,7 @@ test "a move is kept with its year, unless it's refused" {
 }
 
 test "a move is taken back at the price that was paid, but not once its year has passed" {
-  var timeline = begun(7)
+  var timeline = new_timeline(7)
   expect timeline.take_back() is none and timeline.toggle(:school(:dune)) == :opened
   for _ in 0..40 { timeline.pass_turn() }
   arrived = described(timeline.present)
@@ -45,7 +45,7 @@ test "after any moves, taking back and going back, a game is the one that its ke
   actions: List<Action>,
 ) {
   set_time_limit(120s)
-  var timeline = begun(7), kept = List<(Int, Work, Toggled)>(), now = 0
+  var timeline = new_timeline(7), kept = List<(Int, Work, Toggled)>(), now = 0
   for action in actions.first_items(12) {
     match action {
       :toggle(work) => kept.push((now, work, timeline.toggle(work)))
@@ -66,7 +66,7 @@ test "after any moves, taking back and going back, a game is the one that its ke
     }
   }
 
-  var plain = seeded(7)
+  var plain = new_game(7)
   for turn in 0..=now {
     if turn > 0 { plain.pass_turn() }
     if turn < now { expect described(timeline.game_in(turn)) == described(plain) }

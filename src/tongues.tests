@@ -1,5 +1,5 @@
 import ./game { Aim }
-import ./helpers { settled }
+import ./helpers { new_world }
 import ./sounds { Change }
 
 type Letter = Char where 'a' <= it <= 'c'
@@ -25,12 +25,12 @@ test "a word is less recognizable the more of it differs" {
 }
 
 test "the settlers speak one tongue" {
-  survey = Survey.new(settled())
+  survey = Survey.new(new_world())
   expect survey.average() == 100 and survey.tongues().size == 1
 }
 
 test "a chain of dialects is one tongue, until its middle goes" {
-  var world = settled(List.filled_by(100, n => "thing {n} = tapu").join("\n"))
+  var world = new_world(List.filled_by(100, n => "thing {n} = tapu").join("\n"))
   voicing = Change { from: 'p', to: :one('b'), place: :anywhere }
   lowering = Change { from: 'u', to: :one('o'), place: :anywhere }
   world.start_change(:brine, voicing)

@@ -5,7 +5,7 @@ import random
 import system { FakeDisk }
 import ./chart { Site }
 import ./game { Aim }
-import ./helpers { begun, described, settled }
+import ./helpers { described, new_timeline, new_world }
 import ./savefile
 import ./sounds { Habit, written }
 import ./timeline { Beginning, Timeline }
@@ -26,7 +26,7 @@ const clear_input = "\x15"
 type Player { app: App, session: ui.Session }
 
 fn Player.new(aim: Aim = :trade, size: (Int, Int) = (80, 24)) -> Player {
-  words = settled("water = tapu\nfish = ika").vocabulary.value
+  words = new_world("water = tapu\nfish = ika").vocabulary.value
   timeline = Timeline.new(Beginning { seed: 1, words, aim, rng: random.new(1) })
   Player { app: App { timeline }, session: ui.Session.new(size) }
 }
@@ -254,7 +254,7 @@ test "the history that's shown is the chosen word's in the chosen village, line 
 
 // Returns a player who has made no move by `year`, with --seed 7.
 fn idle_until(year: Int) -> Player {
-  var player = Player { app: App { timeline: begun(7) }, session: ui.Session.new((80, 24)) }
+  var player = Player { app: App { timeline: new_timeline(7) }, session: ui.Session.new((80, 24)) }
   while player.app.game().world.year < year { player.app.timeline.pass_turn() }
   player
 }
@@ -358,7 +358,7 @@ fn check_step(row: Str, step: Step, spelling: Str) {
 // Returns a player with --seed 7, whose first words are of these sizes.
 fn with_words_of(sizes: [Size], year: Int) -> Player {
   word_file = sizes.map(size => "{"tapuki".repeat(size)[..size]}").join("\n")
-  var timeline = begun(7, word_file)
+  var timeline = new_timeline(7, word_file)
   while timeline.present.world.year < year { timeline.pass_turn() }
   Player { app: App { timeline }, session: ui.Session.new((80, 24)) }
 }

@@ -1,4 +1,4 @@
-import ./helpers { settled }
+import ./helpers { new_world }
 import ./sounds { written }
 import ./words { Step }
 
@@ -9,13 +9,13 @@ fn World.said(self, site: Site) -> Text {
 }
 
 test "every village begins with the same words" {
-  world = settled("tapu\npipi\nmano")
+  world = new_world("tapu\npipi\nmano")
   expect world.words(each(Site.all)) == world.words(:alder)
   expect world.said(:jetty) == "tapu pipi mano"
 }
 
 test "a change affects every matching word, in just the villages that have taken it up" {
-  var world = settled("tapu\npipi\nmano")
+  var world = new_world("tapu\npipi\nmano")
   world.start_change(:alder, voicing)
   expect world.said(:alder) == "tabu pibi mano" and world.said(:brine) == "tapu pipi mano"
 
@@ -26,14 +26,14 @@ test "a change affects every matching word, in just the villages that have taken
 }
 
 test "a word of one letter changes along with the others that start or end with it" {
-  var world = settled("u\ntapu\nuta")
+  var world = new_world("u\ntapu\nuta")
   world.start_change(:eddy, Change { from: 'u', to: :one('o'), place: :last })
   world.start_change(:dune, Change { from: 'u', to: :two('v', 'u'), place: :first })
   expect world.said(:eddy) == "o tapo uta" and world.said(:dune) == "vu tapu vuta"
 }
 
 test "starting a change marks only its own village, and leaves the older changes alone" {
-  var world = settled()
+  var world = new_world()
   world.start_change(:alder, voicing)
   world.begin_turn()
   world.pass_on(0, :alder, :brine)
@@ -46,7 +46,7 @@ test "starting a change marks only its own village, and leaves the older changes
 
 test "each beginning is a change of its own, which a village takes up even if it has one just like it" {
   clipping = Change { from: 'a', to: :lost, place: :last }
-  var world = settled("kaaa\npipi\nmana")
+  var world = new_world("kaaa\npipi\nmana")
   world.start_change(:alder, clipping)
   world.start_change(:brine, clipping)
   expect world.said(:brine) == "kaa pipi man"
@@ -57,7 +57,7 @@ test "each beginning is a change of its own, which a village takes up even if it
 }
 
 test "changes that read alike are numbered as they begin, within one year too" {
-  var world = settled()
+  var world = new_world()
   world.start_change(:jetty, voicing)
   world.start_change(:alder, Change { ..voicing, place: :first })
   world.begin_turn()
@@ -77,7 +77,7 @@ test "changes that read alike are numbered as they begin, within one year too" {
 
 test "a history says which of two changes that read alike made each step, also after a loan" {
   clipping = Change { from: 'a', to: :lost, place: :last }
-  var world = settled("kaaa")
+  var world = new_world("kaaa")
   world.start_change(:alder, clipping)
   world.start_change(:brine, clipping)
   world.begin_turn()
@@ -91,14 +91,14 @@ test "a history says which of two changes that read alike made each step, also a
 }
 
 test "a word that's borrowed after a change escapes it" {
-  var world = settled("tapu\npipi\nmano")
+  var world = new_world("tapu\npipi\nmano")
   world.start_change(:alder, voicing)
   world.lend(0, :brine, :alder)
   expect world.said(:alder) == "tapu pibi mano"
 }
 
 test "a word that's borrowed before a change undergoes it" {
-  var world = settled("tapu\npipi\nmano")
+  var world = new_world("tapu\npipi\nmano")
   world.start_change(:brine, Change { from: 'n', to: :one('p'), place: :anywhere })
   world.lend(2, :brine, :alder)
   world.start_change(:alder, voicing)
@@ -106,7 +106,7 @@ test "a word that's borrowed before a change undergoes it" {
 }
 
 test "a word keeps the settlers' ancestor, and lists each change and loan with its year and village" {
-  var world = settled("tapu\npipi\nmano")
+  var world = new_world("tapu\npipi\nmano")
   world.start_change(:alder, voicing)
   world.begin_turn()
   world.lend(0, :alder, :brine)
@@ -119,7 +119,7 @@ test "a word keeps the settlers' ancestor, and lists each change and loan with i
 }
 
 test "villages are in contact on one island, or while a ferry runs between them" {
-  var world = settled()
+  var world = new_world()
   expect world.are_in_contact(:alder, :brine) and not world.are_in_contact(:brine, :dune)
   world.open(:ferry(:brine_dune))
   expect world.are_in_contact(:brine, :dune) and world.are_in_contact(:dune, :brine)
