@@ -1,56 +1,24 @@
-// A Session runs the view with no terminal.
 import file_details
 import io
-import random
 import system { FakeDisk }
 import ./chart { Site }
 import ./game { Aim }
-import ./helpers { described, new_timeline, new_world }
+import ./helpers { described }
+import ./playing { Player, clear_input, down, escape, left, page_end, right, up, with_market }
 import ./savefile
-import ./sounds { Habit, written }
-import ./timeline { Beginning, Timeline }
+import ./screens {
+  coins_beside, header_in, history_in, is_shown_as, key_line_in, list_in, map_in, news_in,
+  single_spaced, wording_in,
+}
+import ./sounds { written }
 import ./vocabulary { is_letter }
 import ./words { Step, Word }
 import ./world { Wave, Work }
 
 with Fs, Disk, FileInfo, FileControl = FakeDisk.new()
 
-const escape = "\x1b"
-const up = "\x1b[A"
-const down = "\x1b[B"
-const right = "\x1b[C"
-const left = "\x1b[D"
-const page_end = "\x1b[F"
-const clear_input = "\x15"
-
-type Player { app: App, session: ui.Session }
-
-fn Player.new(aim: Aim = :trade, size: (Int, Int) = (80, 24)) -> Player {
-  words = new_world("water = tapu\nfish = ika").vocabulary.value
-  timeline = Timeline.new(Beginning { seed: 1, words, aim, rng: random.new(1) })
-  Player { app: App { timeline }, session: ui.Session.new(size) }
-}
-
-// Types the keys, and returns the text on the screen.
-fn Player.press(edit self, keys: Str = "") -> Text {
-  @session.send_keys(keys)
-  @session.render((edit provider) => with ui.View = edit provider { show(edit @app) }).text()
-}
-
-fn Player.wait(edit self, seconds: Int) { @wait_tenths(seconds * 10) }
-
-fn Player.wait_tenths(edit self, tenths: Int) {
-  for _ in 0..tenths {
-    @session.advance(100ms)
-    _ = @press()
-  }
-}
-
-// The rows of an 80 by 24 screen that the map takes.
-fn map_in(screen: Str) -> Text { screen.lines()[1..14].join("\n") }
-
 test "the map shows the chosen word in every village" {
-  var player = Player()
+  var player = Player(word_file: "water = tapu\nfish = ika")
   expect map_in(player.press()).count(" tapu") == 10
   expect map_in(player.press(down)).count(" ika") == 10
 
@@ -70,8 +38,7 @@ fn caption_under(screen: Str, site: Site) -> Text {
 }
 
 test "each village's word is under its own name" {
-  var player = Player(), most_spellings = 0
-  for _ in 0..150 { player.app.timeline.pass_turn() }
+  var player = Player(year: 750), most_spellings = 0
   for meaning in 1..=10 {
     screen = player.press(down)
     said = Site.all.map(site => written(player.app.game().world.word(site, meaning).spelling))
@@ -91,13 +58,13 @@ test "the arrows go round the villages and the words" {
 
 test "time passes only while it runs, at the chosen pace" {
   var player = Player()
-  player.wait(3)
+  player.wait(3s)
   expect player.press(" ").contains("Year 0 ▸▸")
-  player.wait(3)
+  player.wait(3s)
   expect player.press("+++").contains("Year 15 ▸▸▸▸")
-  player.wait(1)
+  player.wait(1s)
   expect player.press(" ").contains("Year 65 paused")
-  player.wait(3)
+  player.wait(3s)
   expect player.press("n").contains("Year 70 paused")
 }
 
@@ -116,13 +83,6 @@ test "each ferry is opened and closed by the number beside it, at the price besi
     expect player.press().contains("{row}  20 coins") and player.app.game().coins == 60
     expect player.press("{index + 1}").contains("{row}      open") and player.app.game().coins == 40
   }
-}
-
-// The number before " coins" in the first line that has `label`.
-fn coins_beside(screen: Str, label: Str) -> Int? {
-  line = screen.lines().first_where(line => line.contains(label)) else panic("no {label} is shown")
-  (before, some(_)) = line.cut_text(" coins") else return none
-  (try before.words().last()).to_int()
 }
 
 // Presses a work's key, and checks the coins and works against what the screen showed.
@@ -144,8 +104,7 @@ fn Player.toggle_as_shown(edit self, key: Str, label: Str, work: Work) {
 }
 
 test "each market and school costs the price beside it, and nothing else is opened or closed" {
-  var player = Player()
-  for _ in 0..each(0, 150) { player.app.timeline.pass_turn() }
+  var player = Player(year: each(0, 750))
 
   // The first round buys as much as the coins allow, and the second closes that.
   for _ in 0..2 {
@@ -163,7 +122,7 @@ test "markets and schools are marked on the map, and one that's too dear is refu
   expect player.press("s").contains("A school in Alder costs 30 coins, and you have 10.")
   expect player.press("nnnns").contains("▸Alder $ §◂")
   expect player.press("m").contains("The market in Alder has closed.")
-  player.wait(4)
+  player.wait(4s)
   expect not player.press().contains("has closed")
 }
 
@@ -181,7 +140,7 @@ test "the newest change is in the news" {
 }
 
 test "a long history is cut short in its panel, and whole on its page, where time stands still" {
-  var player = Player()
+  var player = Player(word_file: "water = tapu")
   while player.app.game().world.word(:alder, 0).history().size < 30 {
     player.app.timeline.pass_turn()
   }
@@ -196,7 +155,7 @@ test "a long history is cut short in its panel, and whole on its page, where tim
   expect player.press("h").contains(" {word.history()[0].year} {word.history()[0].site.title}")
   expect player.press(page_end)
     .contains("{word.history()[29].year} {word.history()[29].site.title}")
-  player.wait(3)
+  player.wait(3s)
   expect player.app.game().world.year == year and player.press("h").contains("▸Alder◂")
 }
 
@@ -217,20 +176,8 @@ fn history_lines(word: Word) -> List<Text> {
   lines
 }
 
-// The lines inside the last panel on the screen, from the ancestor's on, with single spaces.
-fn history_in(screen: Str) -> List<Text> {
-  inside = screen.lines()
-    .filter(line => line.ends_with("│"))
-    .map(line => line.cut_text("││").1 else line)
-    .map(line => line.replace("│", " ").words().list().join(" "))
-    .filter(line => not line.is_empty())
-
-  copy inside[(inside.find_where(line => line.starts_with("Settlers")) else panic("no history"))..]
-}
-
 test "the history that's shown is the chosen word's in the chosen village, line for line" {
-  var player = Player(size: (100, 45)), loans = 0, cut_short = 0
-  for _ in 0..150 { player.app.timeline.pass_turn() }
+  var player = Player(year: 750, size: (100, 45)), loans = 0, cut_short = 0
   for _ in Site.all {
     panel = history_in(player.press(right + down))
     whole = history_lines(player.app.game().world.word(player.app.site, player.app.meaning))
@@ -252,31 +199,24 @@ test "the history that's shown is the chosen word's in the chosen village, line 
   expect loans > 0 and 0 < cut_short < 10
 }
 
-// Returns a player who has made no move by `year`, with --seed 7.
-fn idle_until(year: Int) -> Player {
-  var player = Player { app: App { timeline: new_timeline(7) }, session: ui.Session.new((80, 24)) }
-  while player.app.game().world.year < year { player.app.timeline.pass_turn() }
-  player
-}
-
 test "the second change with a wording has its number in the news and in the list" {
-  expect idle_until(125)
+  expect Player(year: 125)
     .press()
     .contains("In 125, Fern began a new habit: t → st between vowels (2).")
 
-  var player = idle_until(300), screens = player.press("\t\t")
+  var player = Player(year: 300), screens = player.press("\t\t")
   for _ in player.app.game().world.waves { screens.add(player.press(down)) }
   expect screens.contains("▸  75 t → st between vowels  ")
   expect screens.contains("▸ 125 t → st between vowels (2) ")
 }
 
 test "at 80 by 24, the list shows every change of a long game by its whole name, with its reach" {
-  var player = idle_until(2000)
+  var player = Player(year: 2000)
   waves = copy player.app.game().world.waves
   _ = player.press("\t\t")
   for wave in reverse waves {
     reach = Site.all.count(site => wave.has_reached(site))
-    expect player.press().words().list().join(" ").contains("{wave.year} {wave.habit} {reach}/10")
+    expect single_spaced(player.press()).contains("{wave.year} {wave.habit} {reach}/10")
     _ = player.press(down)
   }
 
@@ -284,7 +224,7 @@ test "at 80 by 24, the list shows every change of a long game by its whole name,
 }
 
 test "a history names the change that the word underwent, also where the word was lent" {
-  var player = idle_until(300)
+  var player = Player(year: 300)
   expect history_in(player.press(down + right.repeat(5) + "h"))
     .has("125 Fern hasta t → st between vowels (2)")
   expect history_in(player.press(left)).has("160 Eddy hasta t → st between vowels")
@@ -295,7 +235,7 @@ test "a history names the change that the word underwent, also where the word wa
 }
 
 test "the history under the map shortens a change's wording, and keeps its number" {
-  var player = idle_until(1000), shortened = 0
+  var player = Player(year: 1000), shortened = 0
   for meaning in 0..100 {
     history = copy player.app.game().world.word(:alder, meaning).history()
     rows = history_in(player.press())
@@ -320,7 +260,7 @@ fn Player.step_numbers_at(edit self, size: (Int, Int)) -> List<Text> {
 }
 
 test "at 60 by 20, the steps under the map have the numbers that they have at 80 by 24" {
-  var player = idle_until(1000)
+  var player = Player(year: 1000)
   _ = player.press(down.repeat(28))
   expect player.step_numbers_at((60, 20))[2..] == ["2)", "", "", "2)"]
   expect history_in(player.press())[2..].map(row => "{row[..3]}") == ["830", "865", "870", "985"]
@@ -328,19 +268,6 @@ test "at 60 by 20, the steps under the map have the numbers that they have at 80
     expect player.step_numbers_at((60, 20)) == player.step_numbers_at((80, 24))
     _ = player.press(down)
   }
-}
-
-// Either it's whole, or it's a beginning and then an ellipsis.
-fn is_shown_as(whole: Str, shown: Str) -> Bool {
-  shown == whole or (shown.strip_suffix("…") is some(start) and whole.starts_with(start))
-}
-
-// Checks that `shown` ends in the change's whole number, and returns the wording before that.
-fn wording_in(shown: Str, habit: Habit) -> Text {
-  number = if habit.number == 1 { "" } else { " ({habit.number})" }
-  wording = shown.trim_suffix(number)
-  expect shown.ends_with(number) and is_shown_as("{habit.change}", wording)
-  wording
 }
 
 fn check_step(row: Str, step: Step, spelling: Str) {
@@ -355,17 +282,14 @@ fn check_step(row: Str, step: Step, spelling: Str) {
   }
 }
 
-// Returns a player with --seed 7, whose first words are of these sizes.
-fn with_words_of(sizes: [Size], year: Int) -> Player {
-  word_file = sizes.map(size => "{"tapuki".repeat(size)[..size]}").join("\n")
-  var timeline = new_timeline(7, word_file)
-  while timeline.present.world.year < year { timeline.pass_turn() }
-  Player { app: App { timeline }, session: ui.Session.new((80, 24)) }
+// A file of words that are of these sizes.
+fn words_of(sizes: [Size]) -> Text {
+  sizes.map(size => "{"tapuki".repeat(size)[..size]}").join("\n")
 }
 
 test "at any width and in any year, a step keeps its year and number, and then its spelling" {
   set_time_limit(120s)
-  var player = with_words_of([4, 9, 14, 25, 60], 10_100)
+  var player = Player(year: 10_100, word_file: words_of([4, 9, 14, 25, 60]))
   for leaps in [0, 10, 80, 10] {
     _ = player.press("<".repeat(leaps))
     for meaning in 0..5 {
@@ -384,7 +308,7 @@ test "at any width and in any year, a step keeps its year and number, and then i
 
 test "however a history's page is wrapped and scrolled, no wording is parted from its number" {
   set_time_limit(120s)
-  var player = with_words_of([each(14, 25, 60)], 2000)
+  var player = Player(year: 2000, word_file: words_of([each(14, 25, 60)]))
   history = player.app.game().world.word(:alder, 0).history()
   names = history.filter_map(step => {
     if step.cause is :changed(habit) and habit.number > 1 { some("{habit}") } else { none }
@@ -436,30 +360,20 @@ test "the lens of changes shows where one began, and who taught it to whom" {
   }
 }
 
-// The rows of the list of changes, with single spaces.
-fn changes_in(screen: Str) -> List<Text> {
-  screen.lines()
-    .filter_map(line => line.cut_text("││").1)
-    .map(row => row.replace("│", "").replace("▸", "▸ ").words().list().join(" "))
-    .filter(row => not row.is_empty())
-}
-
 test "at 60 by 20, the news has a change's number" {
-  var player = idle_until(185)
-  player.session.resize((60, 20))
+  var player = Player(year: 185, size: (60, 20))
   expect player.press().lines()[10]
     == "In 185, Cairn began a new habit: a lost as a weak ending (2)"
 }
 
 test "at 60 by 20, the lens of changes has whole years, numbers and reaches, and the chosen name" {
-  var player = idle_until(1000)
-  player.session.resize((60, 20))
+  var player = Player(year: 1000, size: (60, 20))
   newest = player.press("\t\t")
-  expect changes_in(newest)[..2] == ["▸ 980 e → a at … (2) 1/10", "975 r → l everywh… 2/10"]
+  expect list_in(newest)[..2] == ["▸ 980 e → a at … (2) 1/10", "975 r → l everywh… 2/10"]
   expect newest.contains("beg… 980")
 
   screen = player.press(down.repeat(3))
-  expect changes_in(screen)[3] == "▸ 925 p → f at … (2) 4/10"
+  expect list_in(screen)[3] == "▸ 925 p → f at … (2) 4/10"
   for text in ["p → f at the start (2)", "beg… 925", "Gull 930", "Gull 935", "Hav… 940"] {
     expect screen.contains(text)
   }
@@ -480,13 +394,14 @@ fn check_change_row(row: Str, wave: Wave) {
 
 fn check_news(screen: Str, wave: Wave) {
   opening = "In {wave.year}, {wave.origin.title} began a new habit: "
-  line = screen.lines().first_where(line => line.starts_with(opening)) else panic("no news")
-  _ = wording_in(line.trim_prefix(opening).trim_suffix("."), wave.habit)
+  news = news_in(screen)
+  expect news.starts_with(opening)
+  _ = wording_in(news.trim_prefix(opening).trim_suffix("."), wave.habit)
 }
 
 // The only numbers on the map are the years in which the change arrived, each after its teacher.
 fn check_arrivals(screen: Str, wave: Wave) {
-  drawn = screen.cut_text("\nIn ").0.lines()[1..].join(" ").char_list()
+  drawn = map_in(screen).replace("\n", " ").char_list()
   var legible = ""
   for at, cell in drawn {
     // Two neighbors' captions can touch.
@@ -508,7 +423,7 @@ fn check_arrivals(screen: Str, wave: Wave) {
 
 test "at any width and in any year, a change's year, number and reach are whole wherever it's shown" {
   set_time_limit(120s)
-  var player = idle_until(10_100)
+  var player = Player(year: 10_100)
   _ = player.press("\t\t")
   for leaps in [0, 10, 80, 2, 8] {
     _ = player.press("<".repeat(leaps))
@@ -517,7 +432,7 @@ test "at any width and in any year, a change's year, number and reach are whole 
       for columns in 60..=100 {
         player.session.resize((columns, 20 + columns % 3 * 10))
         screen = player.press()
-        rows = changes_in(screen)
+        rows = list_in(screen)
         marked = rows.find_where(row => row.starts_with("▸")) else panic("no row is marked")
         for at, row in rows { check_change_row(row, waves[chosen - marked + at]) }
         check_news(screen, waves[0])
@@ -533,7 +448,7 @@ test "at any width and in any year, a change's year, number and reach are whole 
 
 test "the news has every change's number, on a narrow screen too" {
   set_time_limit(120s)
-  var player = idle_until(50)
+  var player = Player(year: 50)
   for turn in 0..600 {
     player.app.timeline.pass_turn()
     player.session.resize((60 + turn % 5, 20))
@@ -542,7 +457,7 @@ test "the news has every change's number, on a narrow screen too" {
 }
 
 test "the dictionary has the chosen village's words, and puts one on the map" {
-  var player = Player()
+  var player = Player(word_file: "water = tapu\nfish = ika")
   screen = player.press("n".repeat(150) + "\td" + left)
   said = written(player.app.game().world.word(:jetty, 1).spelling)
   expect screen.contains("▸Jetty◂") and not screen.contains("Alder")
@@ -552,10 +467,10 @@ test "the dictionary has the chosen village's words, and puts one on the map" {
 }
 
 test "the years stop for the verdict, and can then go on" {
-  var player = Player(each(Aim.all))
+  var player = Player(aim: each(Aim.all))
   screen = player.press("n".repeat(199) + "+++ ")
   expect not screen.contains("A thousand years")
-  player.wait(2)
+  player.wait(2s)
   expect player.press("n ").contains("A thousand years") and player.app.game().world.year == 1000
   expect player.press().contains("You win")
     == player.app.game().aim.is_met(player.app.game().survey)
@@ -563,7 +478,7 @@ test "the years stop for the verdict, and can then go on" {
 }
 
 test "the verdict tells a winner so" {
-  var player = Player(:babel)
+  var player = Player(aim: :babel)
   while player.app.dialog is none {
     if Site.all.first_where(site => not player.app.game().world.has(:school(site))) is some(site) {
       player.app.toggle(:school(site))
@@ -578,7 +493,7 @@ test "the verdict tells a winner so" {
 test "quitting asks first, and time waits for the answer" {
   var player = Player()
   expect player.press(" q").contains("isn't saved")
-  player.wait(3)
+  player.wait(3s)
   expect player.press(escape).contains("Year 0") and not player.session.has_quit()
   _ = player.press("qy")
   expect player.session.has_quit()
@@ -607,11 +522,9 @@ test "no keys break the screen or run up a debt" (choices: List<u8>) {
   }
 }
 
-fn header_in(screen: Str) -> Text { screen.lines()[0].words().list().join(" ") }
-
-// Returns a player who has made no move, and has dismissed the verdict, with --seed 7.
+// Returns a player who has made no move, and has dismissed the verdict.
 fn after_verdict() -> Player {
-  var player = idle_until(995)
+  var player = Player(year: 995)
   expect player.press("n").contains("A thousand years")
   _ = player.press("\r")
   player
@@ -658,20 +571,6 @@ test "an earlier year has the word that a loan replaced, and only the changes th
   expect player.press(".") == list
 }
 
-// Returns a player who founded a market in Dune in 50, and has played to 100, with --seed 7.
-fn with_market() -> Player {
-  var player = idle_until(50)
-  _ = player.press(right.repeat(3) + "m" + "n".repeat(10))
-  player
-}
-
-// The year, and the numbers of changes, coins, tongues and percent understood.
-fn Player.tally(self) -> (Int, Int, Int, Int, Int) {
-  game = @app.game()
-  (world, survey) = (game.world, game.survey)
-  (world.year, world.waves.size, game.coins, survey.tongues().size, survey.average())
-}
-
 test "a year is shown before the moves in it, and the clock runs from there to the present" {
   var player = with_market()
   expect player.press().contains("Year 100 paused  131 coins")
@@ -683,16 +582,16 @@ test "a year is shown before the moves in it, and the clock runs from there to t
   expect before.contains("Year 50 of 100 paused  111 coins") and before.contains("▸Dune◂")
 
   _ = player.press(" ")
-  player.wait(3)
+  player.wait(3s)
   expect player.press().contains("Year 65 of 100 ▸▸")
-  player.wait(20)
+  player.wait(20s)
   expect player.press().contains("Year 100 paused  131 coins")
   expect player.press("n".repeat(180)).contains("A thousand years")
   expect player.tally() == (1000, 118, 1304, 1, 56)
 }
 
 test "the keys for the years stop at both ends, stop the clock, and keep what's chosen" {
-  var player = idle_until(130)
+  var player = Player(year: 130)
   page = each("", "\t", "\t\t" + down, "h", "d")
   present = player.press(right + down + page)
   for (key, year) in [
@@ -714,15 +613,15 @@ test "the keys for the years stop at both ends, stop the clock, and keep what's 
 }
 
 test "the past is passed through without the verdict" {
-  var player = idle_until(each(1000, 1010))
+  var player = Player(year: each(1000, 1010))
   year = player.app.game().world.year
   _ = player.press("<" + each("n".repeat(20), "+++ ", " " + escape))
-  player.wait(3)
+  player.wait(3s)
   expect player.press().contains("Year {year} paused") and player.app.dialog is none
 }
 
 test "Esc leaves a page before it leaves the past, and doesn't stop the clock in the present" {
-  var player = idle_until(100)
+  var player = Player(year: 100)
   screen = player.press("," + each("h", "d", "?") + escape)
   expect screen.contains("Year 95 of 100") and player.app.page == :map
   expect player.press(escape).contains("Year 100 paused")
@@ -730,13 +629,13 @@ test "Esc leaves a page before it leaves the past, and doesn't stop the clock in
 }
 
 test "the arrows move from the change that stands in for a later one" {
-  var player = idle_until(300)
+  var player = Player(year: 300)
   _ = player.press("\t\t<<" + down)
   expect player.app.wave == player.app.game().world.waves.size - 2
 }
 
 test "every earlier year shows the screen that it arrived with, and looking alters nothing" {
-  var player = idle_until(0), screens = List<List<Text>>()
+  var player = Player(), screens = List<List<Text>>()
   _ = player.press(each("", "\t"))
   for turn in 0..60 {
     player.app.notice.clear()
@@ -761,7 +660,7 @@ test "playing on from an earlier year asks first, and then the lost years leave 
   var player = with_market()
   _ = player.press("n".repeat(180) + "\r" + "<".repeat(9) + ",".repeat(10))
   expect player.press(" r").contains("The years from 50 to 1000 will be lost")
-  player.wait(3)
+  player.wait(3s)
   expect player.press(each(escape, "n")).contains("Year 50 of 1000") and player.app.dialog is none
 
   screen = player.press("ry")
@@ -770,7 +669,7 @@ test "playing on from an earlier year asks first, and then the lost years leave 
 
   expect player.press("n".repeat(190)).contains("A thousand years")
   expect player.tally() == (1000, 134, 898, 9, 30) and player.water_in(:alder) == "aröž"
-  expect described(player.app.game()) == described(idle_until(1000).app.game())
+  expect described(player.app.game()) == described(Player(year: 1000).app.game())
 }
 
 test "one more ferry in an earlier year gives another game" {
@@ -791,7 +690,7 @@ test "playing on from the year of the verdict doesn't repeat it" {
 }
 
 test "a change that was chosen in the lost years is forgotten" {
-  var player = idle_until(300)
+  var player = Player(year: 300)
   _ = player.press("\t\t<<ry")
   expect player.app.wave == player.app.game().world.waves.size - 1
 }
@@ -802,9 +701,9 @@ fn year_saved_in(name: Str) -> Int? {
 }
 
 test "saving offers a name, waits for the answer, and saves the whole game from an earlier year" {
-  var player = idle_until(200)
+  var player = Player(year: 200)
   expect player.press("< w").contains("islands-7.game")
-  player.wait(3)
+  player.wait(3s)
   expect player.press(escape).contains("Year 100 of 200") and Fs.files.is_empty()
 
   screen = player.press("w\r")
@@ -813,7 +712,7 @@ test "saving offers a name, waits for the answer, and saves the whole game from 
 }
 
 test "the last file is offered again, and only that one is replaced without asking" {
-  var player = idle_until(10)
+  var player = Player(year: 10)
   expect player.press("w{clear_input}my wry, quiet game\r").contains("Saved as my wry, quiet game.")
   expect player.press("nw\r").contains("Saved as") and year_saved_in("my wry, quiet game") == 15
   expect player.press("nw{clear_input}./my wry, quiet game\r").contains("Saved as")
@@ -826,9 +725,9 @@ test "the last file is offered again, and only that one is replaced without aski
 }
 
 test "a new game asks before it saves over a file, and declining leaves that as it was" {
-  _ = idle_until(200).press("w\r")
+  _ = Player(year: 200).press("w\r")
   before = copy Fs.files
-  var player = idle_until(0)
+  var player = Player()
   for _ in 0..2 {
     expect player.press("w\r\r").contains("There's already a file named islands-7.game.")
     expect player.press(each("n", escape)).contains("The game wasn't saved.")
@@ -838,7 +737,7 @@ test "a new game asks before it saves over a file, and declining leaves that as 
 }
 
 test "saving asks if another terminal has saved over the last file" {
-  var first = idle_until(50), second = idle_until(50)
+  var first = Player(year: 50), second = Player(year: 50)
   _ = first.press("w\r")
   _ = second.press("w\ry")
   expect first.press("n".repeat(100) + "w\r").contains("Saved as")
@@ -852,7 +751,7 @@ test "saving asks if another terminal has saved over the last file" {
 }
 
 test "saving asks if a text has been put under the last file's name" {
-  var player = idle_until(50)
+  var player = Player(year: 50)
   _ = player.press("w\r")
   Fs.write_file("islands-7.game", "shopping")
   expect player.press("w" + each("", "{clear_input}./islands-7.game") + "\r")
@@ -879,7 +778,7 @@ fn put_in_place_of_save(obstacle: Obstacle) {
 }
 
 test "q and w ask if the last file can't be read, isn't an ordinary file, or has grown" {
-  var player = idle_until(50)
+  var player = Player(year: 50)
   _ = player.press("w\r")
   put_in_place_of_save(each(Obstacle.all))
   expect player.press("q").contains("w save and quit") and not player.session.has_quit()
@@ -888,14 +787,14 @@ test "q and w ask if the last file can't be read, isn't an ordinary file, or has
 
 test "saving doesn't ask if the last file is gone, even if it was saved through a link" {
   file_details.make_symlink("real", "link")
-  var player = idle_until(50)
+  var player = Player(year: 50)
   _ = player.press("w{clear_input}" + each("real\r", "link\ry"))
   io.remove("real")
   expect player.press("nw\r").contains("Saved as") and year_saved_in("real") == 55
 }
 
 test "a save that fails says why, and the game goes on with its last file whole" {
-  var player = idle_until(10)
+  var player = Player(year: 10)
   _ = player.press("w\rn")
   expect player.press("w{clear_input}nowhere/a.game\r")
     .contains("Can't save: no such file or folder (nowhere/a.game).")
@@ -908,7 +807,7 @@ test "a save that fails says why, and the game goes on with its last file whole"
 }
 
 test "a power cut during a save leaves the old game or the new" {
-  var player = idle_until(10)
+  var player = Player(year: 10)
   _ = player.press("w\rn")
   Disk.power_loss_after = each(0..10)
   is_reported = player.press("w\r").contains("Saved as")
@@ -929,7 +828,7 @@ test "quitting doesn't ask after going back and making the same moves, or after 
   _ = player.press("w\r<ry" + "n".repeat(10) + "m" + "n".repeat(10) + "q")
   expect player.session.has_quit()
 
-  var poor = idle_until(0)
+  var poor = Player()
   expect poor.press("mw{clear_input}poor\rs").contains("you have 10")
   _ = poor.press("q")
   expect poor.session.has_quit()
@@ -943,7 +842,7 @@ test "quitting asks once a year has passed, a move is made or years are lost" {
 }
 
 test "quitting asks if the last file has been overwritten, until a copy of the save is put back" {
-  var player = idle_until(50)
+  var player = Player(year: 50)
   _ = player.press("w\r")
   saved = io.read("islands-7.game")
   io.save("islands-7.game", "shopping")
@@ -957,7 +856,7 @@ test "quitting asks if the last file has been overwritten, until a copy of the s
 
 test "quitting asks if the last file is gone, and a failed save makes no difference to that" {
   io.make_folders("usb")
-  var player = idle_until(50)
+  var player = Player(year: 50)
   _ = player.press("w{clear_input}usb/x.game\r")
   io.remove_tree("usb")
   expect player.press(each("", "w\r") + "q").contains("w save and quit")
@@ -973,7 +872,7 @@ test "quitting asks if the last file is gone, and a failed save makes no differe
 
 test "saving from the question about quitting quits once the game is saved, and only then" {
   Fs.files["taken"] = [1]
-  var player = idle_until(10)
+  var player = Player(year: 10)
   _ = player.press(each("", "h", "d", "?") + "qw" + escape)
   expect player.press("qw{clear_input}nowhere/a\r").contains("Can't save: no such file")
   expect player.press("qw{clear_input}taken\rn").contains("wasn't saved")
@@ -985,7 +884,7 @@ test "saving from the question about quitting quits once the game is saved, and 
 }
 
 test "saving and quitting asks again if the file didn't keep the game" {
-  var player = idle_until(10)
+  var player = Player(year: 10)
   screen = player.press("qw{clear_input}/dev/null\ry")
   expect screen.contains("The game isn't saved.") and not player.session.has_quit()
 }
@@ -1047,7 +946,7 @@ test "whatever happens to the files, a player is asked just when something could
   deeds: Deeds,
 ) {
   set_time_limit(120s)
-  var players = [idle_until(0), idle_until(0)], kept: [Kept?; 2] = [none, none]
+  var players = [Player(), Player()], kept: [Kept?; 2] = [none, none]
   opening: List<Deed> = [:save(:first, :a, true), :save(:second, :a, true)]
   closing: List<Deed> = [
     :play(:first),
@@ -1077,8 +976,6 @@ test "a save that fails says why on a terminal that's too small for the map" {
   expect Player(size: (50, 12)).press("qw{clear_input}\r").contains("needs a name")
 }
 
-fn key_line_in(screen: Str) -> Text { screen.lines().last() else panic("the screen is empty") }
-
 test "at 60 by 20, the header of an earlier year is whole, and the key line has help and quit" {
   var player = after_verdict()
   player.session.resize((60, 20))
@@ -1089,8 +986,7 @@ test "at 60 by 20, the header of an earlier year is whole, and the key line has 
 
 test "at any width, the header and the key line keep what they must, also late in a long game" {
   set_time_limit(120s)
-  var player = Player(each(Aim.all))
-  for _ in 0..2020 { player.app.timeline.pass_turn() }
+  var player = Player(year: 10_100, aim: each(Aim.all))
   for keys in ["", ",", " \t\t", "<".repeat(91), "<".repeat(10), escape] {
     _ = player.press(keys)
     game = copy player.app.game()
@@ -1120,14 +1016,12 @@ test "the key line points to looking back and saving, and has every key where th
 }
 
 test "the help teaches looking back, playing on and saving, and gives the seed" {
-  screen = idle_until(0).press("?")
+  screen = Player().press("?")
   expect screen.contains(each("seed is 7", ", . < >", "Play on from", "Save the whole game"))
 }
 
-fn news_in(screen: Str) -> Text { screen.lines()[14].trim() }
-
 test "a market that's taken back is refunded, and the game goes as if it had never been" {
-  var player = idle_until(0)
+  var player = Player()
   expect player.press("m").contains("10 coins +6")
 
   screen = player.press("u")
@@ -1138,7 +1032,7 @@ test "a market that's taken back is refunded, and the game goes as if it had nev
 }
 
 test "a ferry that was closed opens again for nothing, whichever village is chosen" {
-  var player = idle_until(0)
+  var player = Player()
   expect player.press(right.repeat(3) + "2").contains("60 coins +5")
 
   screen = player.press(right.repeat(6) + "u")
@@ -1148,7 +1042,7 @@ test "a ferry that was closed opens again for nothing, whichever village is chos
 }
 
 test "moves are taken back one by one, the latest first" {
-  var player = idle_until(200)
+  var player = Player(year: 200)
   expect coins_beside(player.press(), "Year") == 258
   expect coins_beside(player.press("m" + right + "m" + left + "ms"), "Year") == 78
 
@@ -1160,7 +1054,7 @@ test "moves are taken back one by one, the latest first" {
 }
 
 test "a refused move isn't taken back, and neither is taking back" {
-  var player = idle_until(0)
+  var player = Player()
   expect player.press("sm").contains("costs 50 coins, and you have 30.")
 
   screen = player.press("u")
@@ -1171,7 +1065,7 @@ test "a refused move isn't taken back, and neither is taking back" {
 }
 
 test "the moves before the one that's taken back are kept" {
-  var player = idle_until(50)
+  var player = Player(year: 50)
   expect coins_beside(player.press(right.repeat(3) + "ms"), "Year") == 31
 
   screen = player.press("u")
@@ -1181,7 +1075,7 @@ test "the moves before the one that's taken back are kept" {
 }
 
 test "in an earlier year, u only says that it's the past" {
-  var player = idle_until(50)
+  var player = Player(year: 50)
   _ = player.press(right.repeat(3) + "m,")
   screen = player.press(" u")
   expect screen.contains("Year 45 of 50 ▸▸") and news_in(screen).starts_with("This is the past.")
@@ -1207,38 +1101,38 @@ test "the moves that were lost by playing on can't be taken back" {
 }
 
 test "taking back stops the clock, and leaves the screen and the file as if there'd been no move" {
-  var player = idle_until(200)
+  var player = Player(year: 200)
   before = player.press(right + down + each("", "\t", "\t\t" + down))
   file = savefile.encode(player.app.timeline)
   _ = player.press(each("m", "s", "1", "2") + " u")
-  player.wait(4)
+  player.wait(4s)
   expect player.press() == before and savefile.encode(player.app.timeline) == file
 }
 
 test "u takes nothing back on another page, or under a dialog" {
-  var player = idle_until(0)
+  var player = Player()
   _ = player.press("m" + each("h", "d", "?", "q", "w") + "u")
   expect player.app.game().coins == 10
 }
 
 test "the help teaches taking back, and still has every key on its first screen" {
-  screen = idle_until(0).press("?")
+  screen = Player().press("?")
   expect screen.contains("u            Take back this year's moves")
     and screen.contains("--load FILE")
 }
 
 test "the notice after a move points to u, for as long as that would take it back" {
-  var player = idle_until(0)
+  var player = Player()
   expect news_in(player.press("m")) == "The market in Alder is open. Press u to take it back."
   expect news_in(player.press("s")) == "A school in Alder costs 30 coins, and you have 10."
   expect news_in(player.press("m ")) == "The market in Alder has closed. Press u to take it back."
-  player.wait(1)
+  player.wait(1s)
   expect player.press().contains("Year 5 ")
   expect news_in(player.press()) == "The market in Alder has closed."
 }
 
 test "the longest notice points to u where there's room, and is whole where there isn't" {
-  var player = idle_until(0)
+  var player = Player()
   expect news_in(player.press(left + "2"))
     == "The ferry between Inlet and Jetty has closed. Press u to take it back."
   player.session.resize((60, 24))
@@ -1255,14 +1149,14 @@ test "at 80 by 24, the map names h and d beside its other keys, in any view and 
   )
 
   // Eddy's panel has the most rows.
-  screen = idle_until(year).press(right.repeat(4) + lens + back)
+  screen = Player(year: year).press(right.repeat(4) + lens + back)
   expect screen.lines()[21].starts_with("│s School")
   expect screen.lines()[22].starts_with("╰ h history  d dictionary ──────╯╰──")
   expect key_line_in(screen) == "space run  {keys}  ? help  q quit"
 }
 
 test "at any width, the map names d once" {
-  var player = idle_until(50)
+  var player = Player(year: 50)
   _ = player.press(each("", ","))
   for columns in 60..=130 {
     player.session.resize((columns, 20))
@@ -1273,18 +1167,18 @@ test "at any width, the map names d once" {
 }
 
 test "a notice that reads like the one before gets its own 3 seconds" {
-  var player = idle_until(0)
+  var player = Player()
   (keys, notice) = each(
     ("w{clear_input}no/x\r", "Can't save: no such file or folder (no/x)."),
     ("m", "A market in Alder costs 50 coins, and you have 30."),
   )
 
   _ = player.press("s" + keys)
-  player.wait_tenths(28)
+  player.wait(2.8s)
   _ = player.press(keys)
-  player.wait_tenths(25)
+  player.wait(2.5s)
   expect news_in(player.press()) == notice
-  player.wait(1)
+  player.wait(1s)
   expect news_in(player.press()).starts_with("The settlers have landed.")
 }
 
@@ -1294,27 +1188,27 @@ const notice_keys: List<Text> = ["m", "u", "w\r", "w{clear_input}no/x\r", "w{cle
 test "a notice stays for 3 seconds, whatever came before it, and whether or not the years pass" {
   set_time_limit(120s)
   Fs.files["taken"] = [1]
-  var player = idle_until(50)
+  var player = Player(year: 50)
   _ = player.press(each("", "<") + each("", " ") + notice_keys[each(0..notice_keys.size)])
-  player.wait_tenths(each(0, 15, 29))
+  player.wait(each(0s, 1.5s, 2.9s))
   _ = player.press(notice_keys[each(0..notice_keys.size)])
   notice = copy player.app.notice.text
-  player.wait_tenths(29)
+  player.wait(2.9s)
   expect news_in(player.press()).starts_with(notice)
-  player.wait_tenths(2)
+  player.wait(0.2s)
   expect not news_in(player.press()).starts_with(notice)
 }
 
 test "the keys that leave an earlier year clear a notice at once" {
-  var player = idle_until(50)
+  var player = Player(year: 50)
   expect player.press(",,w\r").contains("Saved as")
   expect not player.press(each("n", ",", ".", "<", ">", "ry", escape)).contains("Saved as")
 }
 
 test "when the clock reaches the present, only the notice that this is the past goes early" {
-  var player = idle_until(50)
+  var player = Player(year: 50)
   (keys, news) = each(("m", "In 45, Dune began"), ("w\r", "Saved as"))
   _ = player.press(", " + keys)
-  player.wait(2)
+  player.wait(2s)
   expect player.press().contains("Year 50 paused") and news_in(player.press()).starts_with(news)
 }
