@@ -54,3 +54,11 @@ pub fn with_market() -> Player {
   _ = player.press(right.repeat(3) + "m" + "n".repeat(10))
   player
 }
+
+// Returns a player who has made no move, and has dismissed the verdict.
+pub fn after_verdict() -> Player {
+  var player = Player(year: 995)
+  expect player.press("n").contains("A thousand years")
+  _ = player.press("\r")
+  player
+}

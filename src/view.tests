@@ -2,16 +2,13 @@ import system { FakeDisk }
 import ./chart { Site }
 import ./game { Aim }
 import ./helpers { described }
-import ./playing { Player, clear_input, down, escape, left, page_end, right, up, with_market }
+import ./playing { Player, after_verdict, down, escape, left, page_end, right, up, with_market }
 import ./savefile
-import ./screens {
-  coins_beside, header_in, history_in, is_shown_as, key_line_in, list_in, map_in, news_in,
-  single_spaced, wording_in,
-}
+import ./screens { coins_beside, header_in, history_in, map_in, news_in }
 import ./sounds { written }
 import ./vocabulary { is_letter }
-import ./words { Step, Word }
-import ./world { Wave, Work }
+import ./words { Word }
+import ./world { Work }
 
 with Fs, Disk, FileInfo, FileControl = FakeDisk.new()
 
@@ -124,12 +121,6 @@ test "markets and schools are marked on the map, and one that's too dear is refu
   expect not player.press().contains("has closed")
 }
 
-test "a village's marks aren't hidden by its neighbor on the smallest screen" {
-  var player = Player(size: (60, 20))
-  screen = player.press("n".repeat(100) + right + "ms" + left + "ms")
-  expect screen.contains("▸Alder $ §◂") and screen.contains("Brine $ §")
-}
-
 test "the newest change is in the news" {
   var player = Player()
   screen = player.press("n".repeat(20))
@@ -208,19 +199,6 @@ test "the second change with a wording has its number in the news and in the lis
   expect screens.contains("▸ 125 t → st between vowels (2) ")
 }
 
-test "at 80 by 24, the list shows every change of a long game by its whole name, with its reach" {
-  var player = Player(year: 2000)
-  waves = copy player.app.game().world.waves
-  _ = player.press("\t\t")
-  for wave in reverse waves {
-    reach = Site.all.count(site => wave.has_reached(site))
-    expect single_spaced(player.press()).contains("{wave.year} {wave.habit} {reach}/10")
-    _ = player.press(down)
-  }
-
-  expect waves.any(wave => "{wave.habit}".char_count() >= 29)
-}
-
 test "a history names the change that the word underwent, also where the word was lent" {
   var player = Player(year: 300)
   expect history_in(player.press(down + right.repeat(5) + "h"))
@@ -230,96 +208,6 @@ test "a history names the change that the word underwent, also where the word wa
   in_dune = history_in(player.press(left))
   expect in_dune.has("160 Eddy hasta t → st between vowels")
   expect in_dune.any(line => line.starts_with("180 Dune ") and line.ends_with("borrowed from Eddy"))
-}
-
-test "the history under the map shortens a change's wording, and keeps its number" {
-  var player = Player(year: 1000), shortened = 0
-  for meaning in 0..100 {
-    history = copy player.app.game().world.word(:alder, meaning).history()
-    rows = history_in(player.press())
-    for back in 1..=min(history.size, 4) {
-      (step, row) = (history[history.size - back], rows[rows.size - back])
-      :changed(habit) = step.cause else continue
-      if habit.number == 1 { continue }
-      expect row.ends_with(" {habit}") or row.ends_with("… ({habit.number})")
-      if row.contains("…") { shortened += 1 }
-    }
-
-    _ = player.press(down)
-  }
-
-  expect shortened > 0
-}
-
-// What each step under the map has after its first parenthesis.
-fn Player.step_numbers_at(edit self, size: (Int, Int)) -> List<Text> {
-  @session.resize(size)
-  history_in(@press()).map(row => "{row.cut('(').1 else ""}")
-}
-
-test "at 60 by 20, the steps under the map have the numbers that they have at 80 by 24" {
-  var player = Player(year: 1000)
-  _ = player.press(down.repeat(28))
-  expect player.step_numbers_at((60, 20))[2..] == ["2)", "", "", "2)"]
-  expect history_in(player.press())[2..].map(row => "{row[..3]}") == ["830", "865", "870", "985"]
-  for _ in 0..100 {
-    expect player.step_numbers_at((60, 20)) == player.step_numbers_at((80, 24))
-    _ = player.press(down)
-  }
-}
-
-fn check_step(row: Str, step: Step, spelling: Str) {
-  occasion = "{step.year} {step.site.title} "
-  (spelled, cause) = row.trim_prefix(occasion).cut(' ')
-  expect row.starts_with(occasion) and is_shown_as(spelling, spelled)
-  :changed(habit) = step.cause else return
-  if cause is some(name) {
-    expect wording_in(name, habit) == "…" or spelled == spelling
-  } else {
-    expect habit.number == 1 and spelled.ends_with("…")
-  }
-}
-
-// A file of words that are of these sizes.
-fn words_of(sizes: [Size]) -> Text {
-  sizes.map(size => "{"tapuki".repeat(size)[..size]}").join("\n")
-}
-
-test "at any width and in any year, a step keeps its year and number, and then its spelling" {
-  set_time_limit(120s)
-  var player = Player(year: 10_100, word_file: words_of([4, 9, 14, 25, 60]))
-  for leaps in [0, 10, 80, 10] {
-    _ = player.press("<".repeat(leaps))
-    for meaning in 0..5 {
-      player.app.meaning = meaning
-      word = copy player.app.game().world.word(:alder, meaning)
-      (steps, stages) = (word.history().reversed(), word.stages().reversed())
-      for columns in 60..=100 {
-        player.session.resize((columns, 20 + columns % 3 * 10))
-        rows = history_in(player.press())[1..].filter(row => not row.starts_with("…"))
-        expect rows.size >= min(steps.size, 4)
-        for back, row in rows.reversed() { check_step(row, steps[back], written(stages[back])) }
-      }
-    }
-  }
-}
-
-test "however a history's page is wrapped and scrolled, no wording is parted from its number" {
-  set_time_limit(120s)
-  var player = Player(year: 2000, word_file: words_of([each(14, 25, 60)]))
-  history = player.app.game().world.word(:alder, 0).history()
-  names = history.filter_map(step => {
-    if step.cause is :changed(habit) and habit.number > 1 { some("{habit}") } else { none }
-  })
-
-  expect names.size > 3
-  _ = player.press("h")
-  for columns in 60..=100 {
-    // The page scrolls by rows, so each name has to be on one.
-    player.session.resize((columns, 200))
-    screen = player.press()
-    for name in names { expect screen.contains(name) }
-  }
 }
 
 test "the help says what a change's number means" {
@@ -355,102 +243,6 @@ test "the lens of changes shows where one began, and who taught it to whom" {
     if waves[0].arrival(site) is some(arrival) and arrival.teacher is some(teacher) {
       expect map_in(screen).contains("{teacher.title} {arrival.year}")
     }
-  }
-}
-
-test "at 60 by 20, the news has a change's number" {
-  var player = Player(year: 185, size: (60, 20))
-  expect player.press().lines()[10]
-    == "In 185, Cairn began a new habit: a lost as a weak ending (2)"
-}
-
-test "at 60 by 20, the lens of changes has whole years, numbers and reaches, and the chosen name" {
-  var player = Player(year: 1000, size: (60, 20))
-  newest = player.press("\t\t")
-  expect list_in(newest)[..2] == ["▸ 980 e → a at … (2) 1/10", "975 r → l everywh… 2/10"]
-  expect newest.contains("beg… 980")
-
-  screen = player.press(down.repeat(3))
-  expect list_in(screen)[3] == "▸ 925 p → f at … (2) 4/10"
-  for text in ["p → f at the start (2)", "beg… 925", "Gull 930", "Gull 935", "Hav… 940"] {
-    expect screen.contains(text)
-  }
-
-  player.session.resize((80, 24))
-  wide = player.press()
-  expect wide.contains("│▸ 925 p → f at the start (2)      4/10 new   │")
-  expect wide.count("p → f at the start (2)") == 1 and wide.contains("Haven 940")
-}
-
-fn check_change_row(row: Str, wave: Wave) {
-  (year, reach) = ("{wave.year} ", " {Site.all.count(site => wave.has_reached(site))}/10")
-  plain = row.trim_prefix("▸ ").trim_suffix(" new")
-  expect plain.starts_with(year) and plain.ends_with(reach)
-  wording = wording_in(plain.trim_prefix(year).trim_suffix(reach), wave.habit)
-  expect not (wording.ends_with("…") and row.ends_with(" new"))
-}
-
-fn check_news(screen: Str, wave: Wave) {
-  opening = "In {wave.year}, {wave.origin.title} began a new habit: "
-  news = news_in(screen)
-  expect news.starts_with(opening)
-  _ = wording_in(news.trim_prefix(opening).trim_suffix("."), wave.habit)
-}
-
-// The only numbers on the map are the years in which the change arrived, each after its teacher.
-fn check_arrivals(screen: Str, wave: Wave) {
-  drawn = map_in(screen).replace("\n", " ").char_list()
-  var legible = ""
-  for at, cell in drawn {
-    // Two neighbors' captions can touch.
-    if at > 0 and drawn[at - 1].is_digit() and not cell.is_digit() { legible.push(' ') }
-    legible.push_char(if "▀·•▲".chars.has(cell) { ' ' } else { cell })
-  }
-
-  legible = legible.replace("not here", " ")
-  parts = legible.words().list()
-  pairs = List.filled_by(parts.size - 1, at => (parts[at], parts[at + 1]))
-  arrivals = Site.all.filter_map(site => wave.arrival(site))
-  expect parts.filter_map(part => part.to_int()).sorted()
-    == arrivals.map(arrival => arrival.year).sorted()
-  for arrival in arrivals {
-    teacher = arrival.teacher?.title else "began"
-    expect pairs.any(((word, year)) => is_shown_as(teacher, word) and year == "{arrival.year}")
-  }
-}
-
-test "at any width and in any year, a change's year, number and reach are whole wherever it's shown" {
-  set_time_limit(120s)
-  var player = Player(year: 10_100)
-  _ = player.press("\t\t")
-  for leaps in [0, 10, 80, 2, 8] {
-    _ = player.press("<".repeat(leaps))
-    waves = player.app.game().world.waves.reversed()
-    for chosen in 0..8 {
-      for columns in 60..=100 {
-        player.session.resize((columns, 20 + columns % 3 * 10))
-        screen = player.press()
-        rows = list_in(screen)
-        marked = rows.find_where(row => row.starts_with("▸")) else panic("no row is marked")
-        for at, row in rows { check_change_row(row, waves[chosen - marked + at]) }
-        check_news(screen, waves[0])
-        check_arrivals(screen, waves[chosen])
-        expect screen.lines().any(line => "{line} ".contains(" {waves[chosen].habit} "))
-        expect screen.contains("h history  d ") and screen.contains("? help  q quit")
-      }
-
-      _ = player.press(down)
-    }
-  }
-}
-
-test "the news has every change's number, on a narrow screen too" {
-  set_time_limit(120s)
-  var player = Player(year: 50)
-  for turn in 0..600 {
-    player.app.timeline.pass_turn()
-    player.session.resize((60 + turn % 5, 20))
-    check_news(player.press(), player.app.game().world.waves.last() else panic("no change yet"))
   }
 }
 
@@ -494,11 +286,6 @@ test "the help can be read to its end" {
   expect player.press("?").contains("▸Alder◂")
 }
 
-test "a terminal that's too small for the map says so" {
-  expect Player(size: (59, 24)).press().contains("at least 60 by 20")
-  expect Player(size: (60, 20)).press().contains("Jetty")
-}
-
 test "no keys break the screen or run up a debt" (choices: List<u8>) {
   set_time_limit(120s)
   var player = Player()
@@ -509,14 +296,6 @@ test "no keys break the screen or run up a debt" (choices: List<u8>) {
     expect player.press().contains("Year") and player.app.game().coins >= 0
     if player.session.has_quit() { return }
   }
-}
-
-// Returns a player who has made no move, and has dismissed the verdict.
-fn after_verdict() -> Player {
-  var player = Player(year: 995)
-  expect player.press("n").contains("A thousand years")
-  _ = player.press("\r")
-  player
 }
 
 test "an earlier year has its own coins, words and news, and nothing can be founded in it" {
@@ -684,45 +463,6 @@ test "a change that was chosen in the lost years is forgotten" {
   expect player.app.wave == player.app.game().world.waves.size - 1
 }
 
-test "at 60 by 20, the header of an earlier year is whole, and the key line has help and quit" {
-  var player = after_verdict()
-  player.session.resize((60, 20))
-  screen = player.press("<".repeat(7))
-  expect header_in(screen) == "Year 300 of 1000 paused 338 coins +4 59% (aim 70%)"
-  expect key_line_in(screen) == "space run  , . year  r play on  esc present  ? help  q quit"
-}
-
-test "at any width, the header and the key line keep what they must, also late in a long game" {
-  set_time_limit(120s)
-  var player = Player(year: 10_100, aim: each(Aim.all))
-  for keys in ["", ",", " \t\t", "<".repeat(91), "<".repeat(10), escape] {
-    _ = player.press(keys)
-    game = copy player.app.game()
-    of_present = if player.app.is_in_past() { " of 10100" } else { "" }
-    for columns in 60..=100 {
-      player.session.resize((columns, 20))
-      screen = player.press()
-      top = header_in(screen)
-      expect top.starts_with("Year {game.world.year}{of_present} ") and not top.contains("…")
-      expect top.contains(" {game.coins} coins +{game.income()} ")
-      expect match game.aim {
-        :trade => top.replace(" understood", "").ends_with(" {game.survey.average()}% (aim 70%)")
-        :babel =>
-          top.replace("tongues", "tongue").ends_with(" {game.survey.tongues().size} tongue (aim 8)")
-      }
-
-      expect key_line_in(screen).ends_with("  ? help  q quit")
-    }
-  }
-}
-
-test "the key line points to looking back and saving, and has every key where there's room" {
-  expect key_line_in(Player(size: (each(60, 80), 20)).press()).contains(", past  w save")
-  expect key_line_in(Player(size: (100, 20)).press())
-    == "space run  ←→ village  , past  w save  tab view  ↑↓ word  h history  d words  ? help  q quit"
-  expect key_line_in(Player(size: (60, 20)).press(each("h", "d"))).ends_with("  esc back")
-}
-
 test "the help teaches looking back, playing on and saving, and gives the seed" {
   screen = Player().press("?")
   expect screen.contains(each("seed is 7", ", . < >", "Play on from", "Save the whole game"))
@@ -827,96 +567,4 @@ test "the help teaches taking back, and still has every key on its first screen"
   screen = Player().press("?")
   expect screen.contains("u            Take back this year's moves")
     and screen.contains("--load FILE")
-}
-
-test "the notice after a move points to u, for as long as that would take it back" {
-  var player = Player()
-  expect news_in(player.press("m")) == "The market in Alder is open. Press u to take it back."
-  expect news_in(player.press("s")) == "A school in Alder costs 30 coins, and you have 10."
-  expect news_in(player.press("m ")) == "The market in Alder has closed. Press u to take it back."
-  player.wait(1s)
-  expect player.press().contains("Year 5 ")
-  expect news_in(player.press()) == "The market in Alder has closed."
-}
-
-test "the longest notice points to u where there's room, and is whole where there isn't" {
-  var player = Player()
-  expect news_in(player.press(left + "2"))
-    == "The ferry between Inlet and Jetty has closed. Press u to take it back."
-  player.session.resize((60, 24))
-  expect news_in(player.press()) == "The ferry between Inlet and Jetty has closed."
-  expect news_in(player.press("u"))
-    == "Took back: the ferry between Inlet and Jetty. It's open now."
-}
-
-test "at 80 by 24, the map names h and d beside its other keys, in any view and any year" {
-  (lens, choice) = each(("", "word"), ("\t", "tongue"), ("\t\t", "change"))
-  (year, back, keys) = each(
-    (0, "", "←→ village  , past  w save  tab view  ↑↓ {choice}"),
-    (50, ",", ", . year  r play on  esc present  w save  ←→ village"),
-  )
-
-  // Eddy's panel has the most rows.
-  screen = Player(year: year).press(right.repeat(4) + lens + back)
-  expect screen.lines()[21].starts_with("│s School")
-  expect screen.lines()[22].starts_with("╰ h history  d dictionary ──────╯╰──")
-  expect key_line_in(screen) == "space run  {keys}  ? help  q quit"
-}
-
-test "at any width, the map names d once" {
-  var player = Player(year: 50)
-  _ = player.press(each("", ","))
-  for columns in 60..=130 {
-    player.session.resize((columns, 20))
-    screen = player.press()
-    expect screen.contains("h history")
-    expect screen.count("d dictionary") + screen.count("d words") == 1
-  }
-}
-
-test "a notice that reads like the one before gets its own 3 seconds" {
-  var player = Player()
-  (keys, notice) = each(
-    ("w{clear_input}no/x\r", "Can't save: no such file or folder (no/x)."),
-    ("m", "A market in Alder costs 50 coins, and you have 30."),
-  )
-
-  _ = player.press("s" + keys)
-  player.wait(2.8s)
-  _ = player.press(keys)
-  player.wait(2.5s)
-  expect news_in(player.press()) == notice
-  player.wait(1s)
-  expect news_in(player.press()).starts_with("The settlers have landed.")
-}
-
-// Each of these brings a notice, in the present and in the past.
-const notice_keys: List<Text> = ["m", "u", "w\r", "w{clear_input}no/x\r", "w{clear_input}taken\rn"]
-
-test "a notice stays for 3 seconds, whatever came before it, and whether or not the years pass" {
-  set_time_limit(120s)
-  Fs.files["taken"] = [1]
-  var player = Player(year: 50)
-  _ = player.press(each("", "<") + each("", " ") + notice_keys[each(0..notice_keys.size)])
-  player.wait(each(0s, 1.5s, 2.9s))
-  _ = player.press(notice_keys[each(0..notice_keys.size)])
-  notice = copy player.app.notice.text
-  player.wait(2.9s)
-  expect news_in(player.press()).starts_with(notice)
-  player.wait(0.2s)
-  expect not news_in(player.press()).starts_with(notice)
-}
-
-test "the keys that leave an earlier year clear a notice at once" {
-  var player = Player(year: 50)
-  expect player.press(",,w\r").contains("Saved as")
-  expect not player.press(each("n", ",", ".", "<", ">", "ry", escape)).contains("Saved as")
-}
-
-test "when the clock reaches the present, only the notice that this is the past goes early" {
-  var player = Player(year: 50)
-  (keys, news) = each(("m", "In 45, Dune began"), ("w\r", "Saved as"))
-  _ = player.press(", " + keys)
-  player.wait(2s)
-  expect player.press().contains("Year 50 paused") and news_in(player.press()).starts_with(news)
 }
