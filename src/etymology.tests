@@ -1,8 +1,9 @@
-// Replays histories as a player would, from their text alone and with none of the game's rules.
 import random
 import ./chart { Lane, Site }
 import ./game { Game }
 import ./helpers { new_world }
+import ./playing { Player, down, left, page_end, right }
+import ./screens { history_in }
 import ./sounds { Change, Outcome, Place }
 
 fn kind(letter: Char?) -> Str {
@@ -30,6 +31,7 @@ fn is_in_place(place: Str, before: [Char], after: [Char]) -> Bool {
   }
 }
 
+// Applies a change as a player would, from its text alone and with none of the game's rules.
 fn by_hand(word: Str, rule: Str) -> Text {
   parts = rule.cut('(').0.words().list()
   (replacement, place) = if parts[1] == "lost" { ("", parts[2..]) } else { (parts[2], parts[3..]) }
@@ -49,6 +51,23 @@ fn short_words(size: Int) -> List<Text> {
   if size == 0 { return [] }
   endings = short_words(size - 1) + [""]
   "aeāēhn".char_list().flat_map(letter => endings.map(ending => "{letter}{ending}"))
+}
+
+// The lines that a word's history should have, with single spaces.
+fn history_lines(word: Word) -> List<Text> {
+  var spelling = copy word.ancestor.value
+  var lines: List<Text> = ["Settlers {written(spelling)} the ancestor"]
+  for step in word.history() {
+    if step.cause is :changed(habit) { spelling = habit.change.apply(spelling) }
+    cause = match step.cause {
+      :changed(habit) => "{habit}"
+      :borrowed(lender) => "borrowed from {lender.title}"
+    }
+
+    lines.push("{step.year} {step.site.title} {written(spelling)} {cause}")
+  }
+
+  lines
 }
 
 test "a change does to every word just what it says, unless that would leave nothing" {
@@ -101,4 +120,58 @@ test "spellings stay in one column when the years reach four digits" {
   var word = Word.new("tapu".char_list())
   for year in [5, 1005] { word = word.lent(:brine, :dune, year) }
   expect lines(word).map(row => row[0].text) == ["  Settlers ", "   5 Dune  ", "1005 Dune  "]
+}
+
+test "a long history is cut short in its panel, and whole on its page, where time stands still" {
+  var player = Player(word_file: "water = tapu")
+  while player.app.game().world.word(:alder, 0).history().size < 30 {
+    player.app.timeline.pass_turn()
+  }
+
+  word = copy player.app.game().world.word(:alder, 0)
+  screen = player.press(" ")
+  expect screen.contains("“water” is {written(word.spelling)} in Alder")
+  expect screen.contains("Settlers tapu")
+    and screen.contains("{word.history().size - 4} more steps")
+
+  year = player.app.game().world.year
+  expect player.press("h").contains(" {word.history()[0].year} {word.history()[0].site.title}")
+  expect player.press(page_end)
+    .contains("{word.history()[29].year} {word.history()[29].site.title}")
+  player.wait(3s)
+  expect player.app.game().world.year == year and player.press("h").contains("▸Alder◂")
+}
+
+test "the history that's shown is the chosen word's in the chosen village, line for line" {
+  var player = Player(year: 750, size: (100, 45)), loans = 0, cut_short = 0
+  for _ in Site.all {
+    panel = history_in(player.press(right + down))
+    whole = history_lines(player.app.game().world.word(player.app.site, player.app.meaning))
+    expect history_in(player.press("h")) == whole
+    _ = player.press("h")
+
+    // The panel has 13 lines, and keeps the latest steps.
+    if whole.size <= 13 {
+      expect panel == whole
+    } else {
+      expect panel[..2] == [whole[0], "… {whole.size - 12} more steps: press h"]
+      expect panel[2..] == whole.last_items(11)
+      cut_short += 1
+    }
+
+    loans += whole.count(line => line.contains("borrowed"))
+  }
+
+  expect loans > 0 and 0 < cut_short < 10
+}
+
+test "a history names the change that the word underwent, also where the word was lent" {
+  var player = Player(year: 300)
+  expect history_in(player.press(down + right.repeat(5) + "h"))
+    .has("125 Fern hasta t → st between vowels (2)")
+  expect history_in(player.press(left)).has("160 Eddy hasta t → st between vowels")
+
+  in_dune = history_in(player.press(left))
+  expect in_dune.has("160 Eddy hasta t → st between vowels")
+  expect in_dune.any(line => line.starts_with("180 Dune ") and line.ends_with("borrowed from Eddy"))
 }

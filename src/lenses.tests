@@ -1,3 +1,5 @@
+import ./playing { Player, down, right, up }
+import ./screens { map_in }
 import ./sounds { Change, Outcome, Place }
 
 // The list has 47 columns of an 80 by 24 screen.
@@ -35,4 +37,35 @@ test "a row gives up its padding, then the word new, and then its wording" {
   )
 
   expect change_row(925, habit, 4, true, width).map(run => run.text).join("") == text
+}
+
+test "the lens of tongues shows how well the chosen village understands each other one" {
+  var player = Player()
+  expect map_in(player.press("\t")).count("A 100%") == 10
+
+  _ = player.press(right.repeat(3) + "12" + right + "3" + "n".repeat(199))
+  screen = player.press()
+  survey = player.app.game().survey
+  expect survey.tongues().size > 2 and screen.contains("{survey.tongues().size} tongues")
+  expect Site.all.all(site => map_in(screen).contains(" {survey.between(:eddy, site)}%"))
+
+  _ = player.press(down)
+  expect survey.tongue_of(player.app.site) == (survey.tongue_of(:eddy) + 1) % survey.tongues().size
+}
+
+test "the lens of changes shows where one began, and who taught it to whom" {
+  var player = Player()
+  expect player.press("\t\t" + up + down).contains("No sound has changed yet.")
+
+  _ = player.press("n".repeat(40) + "\t\t\t")
+  waves = copy player.app.game().world.waves
+  expect player.app.wave == waves.size - 1
+
+  screen = player.press(down.repeat(100))
+  expect screen.contains("{waves[0].habit}") and map_in(screen).contains("began {waves[0].year}")
+  for site in Site.all {
+    if waves[0].arrival(site) is some(arrival) and arrival.teacher is some(teacher) {
+      expect map_in(screen).contains("{teacher.title} {arrival.year}")
+    }
+  }
 }

@@ -1,4 +1,16 @@
 import ./helpers { new_world }
+import ./playing { Player, down }
+import ./screens { map_in }
+import ./sounds { written }
+import ./vocabulary { is_letter }
+
+// The letters on the map just under a village's name.
+fn caption_under(screen: Str, site: Site) -> Text {
+  rows = map_in(screen).lines().map(row => row.pad_end(80).char_list())
+  name_row = rows.find_where(row => written(row).contains(site.title)) else panic("it isn't shown")
+  middle = site.x * 80 / 100
+  written(rows[name_row + 1][middle - 5..=middle + 5].filter(is_letter))
+}
 
 test "no village's name, marks or caption are covered or off the edge, on a map of any size" {
   set_time_limit(120s)
@@ -22,4 +34,38 @@ test "no village's name, marks or caption are covered or off the edge, on a map 
       expect drawn.contains(tui.truncate(captions[Int(site)].text, room))
     }
   }
+}
+
+test "the map shows the chosen word in every village" {
+  var player = Player(word_file: "water = tapu\nfish = ika")
+  expect map_in(player.press()).count(" tapu") == 10
+  expect map_in(player.press(down)).count(" ika") == 10
+
+  screen = map_in(player.press("n".repeat(150)))
+  for site in Site.all {
+    expect screen.contains(site.title)
+    expect screen.contains(" {written(player.app.game().world.word(site, 1).spelling)}")
+  }
+}
+
+test "each village's word is under its own name" {
+  var player = Player(year: 750), most_spellings = 0
+  for meaning in 1..=10 {
+    screen = player.press(down)
+    said = Site.all.map(site => written(player.app.game().world.word(site, meaning).spelling))
+    expect Site.all.map(site => caption_under(screen, site)) == said
+    most_spellings = max(most_spellings, Set.of(said).size)
+  }
+
+  expect most_spellings > 3
+}
+
+test "markets and schools are marked on the map, and one that's too dear is refused" {
+  var player = Player()
+  expect player.press("m").contains("▸Alder $◂")
+  expect player.press("s").contains("A school in Alder costs 30 coins, and you have 10.")
+  expect player.press("nnnns").contains("▸Alder $ §◂")
+  expect player.press("m").contains("The market in Alder has closed.")
+  player.wait(4s)
+  expect not player.press().contains("has closed")
 }
