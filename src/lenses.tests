@@ -1,5 +1,5 @@
-import ./playing { Player, down, right, up }
-import ./screens { map_in }
+import ./playing { Player, after_verdict, down, right, up }
+import ./screens { caption_under, list_in, map_in }
 import ./sounds { Change, Outcome, Place }
 
 // The list has 47 columns of an 80 by 24 screen.
@@ -68,4 +68,16 @@ test "the lens of changes shows where one began, and who taught it to whom" {
       expect map_in(screen).contains("{teacher.title} {arrival.year}")
     }
   }
+}
+
+test "the list of tongues has five words of each, and goes round from the first to the last" {
+  var player = after_verdict()
+  expect list_in(player.press("\t"))[0] == "▸ A Alder aröž hät jäve pöxü xöz"
+
+  screen = player.press(up)
+  rows = list_in(screen)
+  expect rows[rows.size - 1] == "▸ I Jetty röžu xäh žäbi puku xuz" and screen.contains("▸Jetty◂")
+  expect rows[rows.size - 3] == "G Gull +1 nwož xäh žämbai fwokü xuz"
+  expect caption_under(screen, :gull).contains("G 36%")
+  expect caption_under(screen, :haven).contains("G 44%")
 }

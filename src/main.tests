@@ -174,6 +174,12 @@ test "a loaded game quits at once, and saves over its own file without asking" {
   expect Fs.files["old.game"] == saved_in(15)
 }
 
+test "a saved game quits at once from the history, the dictionary or the help" {
+  run_as_written()
+  keys = "\r" + "n".repeat(10) + "w\r" + each("h", "d", "?")
+  expect run_main(["--seed", "7"], [keys, "q"]).0 == 0
+}
+
 test "a move that's taken back leaves a game saved, and one that was saved can be taken back" {
   run_as_written()
   keys = "\r" + "n".repeat(10) + "\x1b[C".repeat(3) + "mw\r"

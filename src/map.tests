@@ -1,16 +1,8 @@
 import ./helpers { new_world }
 import ./playing { Player, down }
-import ./screens { map_in }
+import ./screens { caption_under, map_in }
 import ./sounds { written }
 import ./vocabulary { is_letter }
-
-// The letters on the map just under a village's name.
-fn caption_under(screen: Str, site: Site) -> Text {
-  rows = map_in(screen).lines().map(row => row.pad_end(80).char_list())
-  name_row = rows.find_where(row => written(row).contains(site.title)) else panic("it isn't shown")
-  middle = site.x * 80 / 100
-  written(rows[name_row + 1][middle - 5..=middle + 5].filter(is_letter))
-}
 
 test "no village's name, marks or caption are covered or off the edge, on a map of any size" {
   set_time_limit(120s)
@@ -53,7 +45,8 @@ test "each village's word is under its own name" {
   for meaning in 1..=10 {
     screen = player.press(down)
     said = Site.all.map(site => written(player.app.game().world.word(site, meaning).spelling))
-    expect Site.all.map(site => caption_under(screen, site)) == said
+    captions = Site.all.map(site => caption_under(screen, site).char_list())
+    expect captions.map(caption => written(caption.filter(is_letter))) == said
     most_spellings = max(most_spellings, Set.of(said).size)
   }
 

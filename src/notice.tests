@@ -1,7 +1,7 @@
 // When a notice comes and goes.
 import system { FakeDisk }
 import ./playing { Player, clear_input, escape, left }
-import ./screens { news_in }
+import ./screens { header_in, news_in }
 
 with Fs, Disk, FileInfo, FileControl = FakeDisk.new()
 
@@ -70,4 +70,26 @@ test "when the clock reaches the present, only the notice that this is the past 
   _ = player.press(", " + keys)
   player.wait(2s)
   expect player.press().contains("Year 50 paused") and news_in(player.press()).starts_with(news)
+}
+
+test "in the present, n and Esc leave a notice, and the key that goes forward clears it" {
+  var player = Player(year: 50)
+  expect news_in(player.press("mn")) == "The market in Alder is open."
+  expect news_in(player.press(escape)) == "The market in Alder is open."
+
+  screen = player.press(".")
+  expect header_in(screen).starts_with("Year 55 paused")
+  expect news_in(screen) == "In 55, Brine began a new habit: š → x everywhere (2)."
+}
+
+test "a notice waits while another page is showing, and then gets its 3 seconds afresh" {
+  notice = "The market in Alder is open. Press u to take it back."
+  var player = Player()
+  _ = player.press("mh")
+  player.wait(4s)
+  expect news_in(player.press("h")) == notice
+  player.wait(2.5s)
+  expect news_in(player.press()) == notice
+  player.wait(1s)
+  expect news_in(player.press()).starts_with("The settlers have landed.")
 }

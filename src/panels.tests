@@ -1,6 +1,6 @@
 import ./chart { Site }
 import ./playing { Player, down, right }
-import ./screens { coins_beside }
+import ./screens { coins_beside, header_in }
 
 // Presses a work's key, and checks the coins and works against what the screen showed.
 fn Player.toggle_as_shown(edit self, key: Str, label: Str, work: Work) {
@@ -61,4 +61,14 @@ test "the second change with a wording has its number in the news and in the lis
   for _ in player.app.game().world.waves { screens.add(player.press(down)) }
   expect screens.contains("▸  75 t → st between vowels  ")
   expect screens.contains("▸ 125 t → st between vowels (2) ")
+}
+
+test "a number does nothing unless the village has that many crossings" {
+  var player = Player()
+  in_alder = player.press()
+  for key in ["2", "3", "4"] { expect player.press(key) == in_alder }
+
+  in_eddy = player.press(right.repeat(4) + "4")
+  expect in_eddy.contains("4 Ferry to Haven      open")
+  expect header_in(in_eddy).contains(" 40 coins +7 ")
 }

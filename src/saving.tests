@@ -4,6 +4,7 @@ import io
 import system { FakeDisk }
 import ./playing { Player, clear_input, down, escape, with_market }
 import ./savefile
+import ./screens { news_in }
 
 with Fs, Disk, FileInfo, FileControl = FakeDisk.new()
 
@@ -212,4 +213,21 @@ test "saving and quitting asks again if the file didn't keep the game" {
   var player = Player(year: 10)
   screen = player.press("qw{clear_input}/dev/null\ry")
   expect screen.contains("The game isn't saved.") and not player.session.has_quit()
+}
+
+test "saving over a folder fails, and neither quits nor becomes the last file" {
+  io.make_folders("f")
+  io.save("f/list", "shopping")
+  before = copy Fs.files
+  var player = Player(year: 50)
+  expect player.press("qw{clear_input}f\r").contains("Replace the file?")
+  expect news_in(player.press("y")) == "Can't save: it's a folder (f)."
+  expect not player.session.has_quit() and Fs.files == before and io.list_names("f") == ["list"]
+  expect player.press("w").contains("islands-7.game")
+}
+
+test "w does nothing on the history, the dictionary or the help" {
+  var player = Player(year: 50)
+  page = player.press(each("h", "d", "?"))
+  expect player.press("w") == page and Fs.files.is_empty()
 }

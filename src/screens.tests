@@ -1,5 +1,6 @@
 // Reads the parts of a screen from its text, for the tests.
-import ./sounds { Habit }
+import ./chart { Site }
+import ./sounds { Habit, written }
 
 pub fn single_spaced(text: Str) -> Text { text.words().list().join(" ") }
 
@@ -15,6 +16,14 @@ pub fn map_in(screen: Str) -> Text { screen.lines()[1..news_row(screen)].join("\
 pub fn news_in(screen: Str) -> Text { screen.lines()[news_row(screen)].trim_end() }
 
 pub fn key_line_in(screen: Str) -> Text { screen.lines().last() else panic("the screen is empty") }
+
+// What the map has just under a village's name, at 80 columns, with some ground on either side.
+pub fn caption_under(screen: Str, site: Site) -> Text {
+  rows = map_in(screen).lines().map(row => row.pad_end(80).char_list())
+  name_row = rows.find_where(row => written(row).contains(site.title)) else panic("it isn't shown")
+  middle = site.x * 80 / 100
+  written(rows[name_row + 1][middle - 5..=middle + 5])
+}
 
 // The number before " coins" in the first line that has `label`.
 pub fn coins_beside(screen: Str, label: Str) -> Int? {

@@ -2,6 +2,7 @@ import system { FakeDisk }
 import ./chart { Site }
 import ./game { Aim }
 import ./playing { Player, left, right, up }
+import ./screens { header_in }
 
 with Fs, Disk, FileInfo, FileControl = FakeDisk.new()
 
@@ -63,4 +64,13 @@ test "no keys break the screen or run up a debt" (choices: List<u8>) {
     expect player.press().contains("Year") and player.app.game().coins >= 0
     if player.session.has_quit() { return }
   }
+}
+
+test "- slows the pace as far as the slowest, and = quickens it as far as the fastest" {
+  var player = Player()
+  expect header_in(player.press("--- ")).starts_with("Year 0 ▸ ")
+  player.wait(4.5s)
+  expect header_in(player.press()).starts_with("Year 10 ▸ ")
+  expect header_in(player.press("=")).starts_with("Year 10 ▸▸ ")
+  expect header_in(player.press("====")).starts_with("Year 10 ▸▸▸▸ ")
 }
