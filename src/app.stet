@@ -1,6 +1,7 @@
 // A game in progress: what the player is looking at, and what they can do.
 import ./chart { Site, site_count }
 import ./game { Game, judgment_year }
+import ./notice { Mover, NoticeBoard }
 import ./timeline { Moves, Timeline }
 import ./turn { is_turn }
 import ./vocabulary { Meaning, word_count }
@@ -8,8 +9,6 @@ import ./world { Work, years_per_turn }
 
 // How far a long step back or forward goes.
 pub const years_per_leap = 100
-
-const past_notice = "This is the past. Press r to play on from here."
 
 pub table Pace | turn_time: Duration {
   slow         | 2s
@@ -28,20 +27,6 @@ pub data Request { name: Text, then_quits: Bool }
 // The file that was last saved or loaded, what it held then, and the moves of that game.
 pub data LastSave { name: Text, contents: Frozen<List<u8>>, moves: List<Moves> }
 
-// The answer to the player's last key. Its hint is left out where there's no room.
-pub type Notice {
-  pub readonly text: Text = "",
-  pub readonly hint: Text = "",
-  // Tells it from earlier notices, even those that read the same.
-  pub readonly serial: Int = 0,
-}
-
-pub fn Notice.post(edit self, text: Str, hint: Str = "") {
-  self = Notice { text, hint, serial: @serial + 1 }
-}
-
-pub fn Notice.clear(edit self) { @post("") }
-
 // What the map says about each village.
 pub type Lens = word | tongues | changes
 
@@ -58,7 +43,7 @@ pub data App {
   wave: Size = 0,
   pace: Pace = :steady,
   is_running: Bool = false,
-  notice: Notice = Notice {},
+  board: NoticeBoard = NoticeBoard(),
   last_save: LastSave? = none,
 }
 
@@ -76,7 +61,7 @@ pub fn App.move_year(edit self, years: Int) {
 
   @turns_back = (@turns_back - years / years_per_turn).clamp(0, @timeline.present_turn())
   @is_running = false
-  @notice.clear()
+  @board.update(:year_chosen)
 }
 
 pub fn App.return_to_present(edit self) {
@@ -90,7 +75,7 @@ pub fn App.play_on(edit self) {
   @wave = @wave_shown()
   @timeline.go_back_to(@timeline.present_turn() - @turns_back)
   (@turns_back, @is_running) = (0, false)
-  @notice.clear()
+  @board.update(:year_chosen)
 }
 
 pub fn App.ask_to_save(edit self, then_quits: Bool = false) {
@@ -133,7 +118,7 @@ pub fn App.change_pace(edit self, step: Int) {
 }
 
 // In the past, this only goes on to what happened next.
-pub fn App.pass_turn(edit self) {
+pub fn App.pass_turn(edit self, mover: Mover) {
   claim if (old self).is_in_past() {
     identical(@timeline, old @timeline) and @dialog == old @dialog
   } else {
@@ -143,26 +128,28 @@ pub fn App.pass_turn(edit self) {
   if @is_in_past() {
     @turns_back -= 1
     @is_running = @is_running and @is_in_past()
-    if not @is_in_past() and @notice.text == past_notice { @notice.clear() }
+    @board.update(:past_turn(mover, reaches_present: not @is_in_past()))
     return
   }
 
   @timeline.pass_turn()
-  @notice.hint.clear()  // It's now too late to take the move back.
+  @board.update(:new_turn)
   if @game().world.year == judgment_year { (@dialog, @is_running) = (:verdict, false) }
 }
 
 pub fn App.toggle(edit self, work: Work) {
   claim if (old self).is_in_past() { identical(@timeline, old @timeline) }
 
-  if @is_in_past() { return @notice.post(past_notice) }
+  if @is_in_past() { return @board.post(:in_past) }
 
-  (name, hint) = (name_of(work), "Press u to take it back.")
+  name = name_of(work)
   match @timeline.toggle(work) {
-    :opened => @notice.post("The {name} is open.", hint)
-    :closed => @notice.post("The {name} has closed.", hint)
-    :too_dear =>
-      @notice.post("A {name} costs {@game().price(work)} coins, and you have {@game().coins}.")
+    :opened => @board.post(:move_made("The {name} is open."))
+    :closed => @board.post(:move_made("The {name} has closed."))
+    :too_dear => {
+      (price, coins) = (@game().price(work), @game().coins)
+      @board.post(:plain("A {name} costs {price} coins, and you have {coins}."))
+    }
   }
 }
 
@@ -175,10 +162,10 @@ pub fn App.take_back(edit self) {
     ..old self,
     timeline: @timeline,
     is_running: @is_running,
-    notice: @notice,
+    board: @board,
   })
 
-  if @is_in_past() { return @notice.post(past_notice) }
+  if @is_in_past() { return @board.post(:in_past) }
 
   @is_running = false
   text = match @timeline.take_back() {
@@ -190,7 +177,7 @@ pub fn App.take_back(edit self) {
     }
   }
 
-  @notice.post(text)
+  @board.post(:plain(text))
 }
 
 fn name_of(work: Work) -> Text {

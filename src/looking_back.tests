@@ -115,7 +115,7 @@ test "every earlier year shows the screen that it arrived with, and looking alte
   var player = Player(), screens = List<List<Text>>()
   _ = player.press(each("", "\t"))
   for turn in 0..60 {
-    player.app.notice.clear()
+    player.app.board.update(:time_up)
     screens.push(copy player.press().lines().map(line => "{line}")[1..23])
     _ = player.press(["m", "1", "s", "", "ss"][turn % 5] + "n")
   }

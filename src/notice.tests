@@ -51,7 +51,7 @@ test "a notice stays for 3 seconds, whatever came before it, and whether or not 
   _ = player.press(each("", "<") + each("", " ") + notice_keys[each(0..notice_keys.size)])
   player.wait(each(0s, 1.5s, 2.9s))
   _ = player.press(notice_keys[each(0..notice_keys.size)])
-  notice = copy player.app.notice.text
+  notice = "{player.app.board.notice else panic("the keys brought no notice")}"
   player.wait(2.9s)
   expect news_in(player.press()).starts_with(notice)
   player.wait(0.2s)

@@ -44,11 +44,11 @@ fn work_row(app: App, key: Str, title: Str, work: Work, note: Str = "") {
   )
 }
 
-// The answer to the player's last move, or else the newest sound change.
+// The notice, if there is one, or else the newest sound change.
 pub fn news(app: App, columns: Int) {
-  if not app.notice.text.is_empty() {
-    hinted = "{app.notice.text} {app.notice.hint}"
-    line = if tui.display_width(hinted) <= columns { hinted } else { app.notice.text }
+  if app.board.notice is some(notice) {
+    hinted = notice.with_hint()
+    line = if tui.display_width(hinted) <= columns { hinted } else { "{notice}" }
     return ui.label(line, style: Style { color: :yellow })
   }
 

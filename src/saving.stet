@@ -121,5 +121,5 @@ fn save(edit app: App, request: Request, is_confirmed: Bool) {
 // Closes the dialog. Only the map shows a notice.
 fn report(edit app: App, text: Str) {
   (app.dialog, app.page) = (none, :map)
-  app.notice.post(text)
+  app.board.post(:plain(text))
 }

@@ -13,8 +13,6 @@ import ./panels { fitted_key_line, key_line }
 import ./saving
 import ./world { years_per_turn }
 
-const notice_time = 3s
-
 // Below this, the villages would cover each other.
 const least_columns = 60
 const least_rows = 20
@@ -88,12 +86,7 @@ fn help_page(edit app: App) {
 
 // `columns` and `rows` are the size of the whole screen.
 fn map_page(edit app: App, columns: Int, rows: Int) {
-  if columns < least_columns or rows < least_rows {
-    // A save on quitting can fail here too.
-    return ui.text(
-      "The map needs a terminal of at least {least_columns} by {least_rows}. {app.notice.text}"
-    )
-  }
+  if columns < least_columns or rows < least_rows { return too_small_page(app) }
 
   ui.canvas((edit frame) => map.draw(edit frame, app.game().world, app.site, lenses.captions(app)))
   panels.news(app, columns)
@@ -106,13 +99,16 @@ fn map_page(edit app: App, columns: Int, rows: Int) {
   map_keys(edit app)
   year_keys(edit app)
   if app.is_running and app.dialog is none and ui.every("turn", app.pace.turn_time) {
-    app.pass_turn()
+    app.pass_turn(:clock)
   }
 
-  // Each notice has a timer of its own, so that it gets its full time.
-  if not app.notice.text.is_empty() and ui.after("notice {app.notice.serial}", notice_time) {
-    app.notice.clear()
-  }
+  app.board.run_timer()
+}
+
+// It has the notice too, since a save on quitting can fail here.
+fn too_small_page(app: App) {
+  answer = app.board.notice.map(notice => "{notice}") else ""
+  ui.text("The map needs a terminal of at least {least_columns} by {least_rows}. {answer}")
 }
 
 // Where there's no room for everything, the measure that isn't the aim goes first, then the word
@@ -189,11 +185,7 @@ fn map_keys(edit app: App) {
   if ui.is_pressed(:char('s')) { app.toggle(:school(app.site)) }
   if ui.is_pressed(:char('u')) { app.take_back() }
   if ui.is_pressed(:char(' ')) { app.is_running = not app.is_running }
-  if ui.is_pressed(:char('n')) {
-    if app.is_in_past() { app.notice.clear() }
-    app.pass_turn()
-  }
-
+  if ui.is_pressed(:char('n')) { app.pass_turn(:key) }
   if ui.is_pressed(:char('r')) and app.is_in_past() { app.dialog = :playing_on }
   if ui.is_pressed(:char('w')) { app.ask_to_save() }
   if ui.is_pressed(:char('+')) or ui.is_pressed(:char('=')) { app.change_pace(1) }

@@ -48,7 +48,7 @@ test "the verdict tells a winner so" {
       player.app.toggle(:school(site))
     }
 
-    player.app.pass_turn()
+    player.app.pass_turn(:key)
   }
 
   expect player.app.game().has_won == true and player.press().contains("You win!")
