@@ -3,7 +3,7 @@ import extra/term_ui as ui
 import extra/tui { Style }
 import ./app { App }
 import ./game { Aim }
-import ./panels { key_line }
+import ./key_lines { key_line }
 
 table ending(aim: Aim, has_won: Bool) -> Str {
   :trade | true  => "You win! A trader can still haggle from Alder to Jetty."

@@ -1,12 +1,10 @@
-// The panels and the line of news below the map.
+// The line of news and the chosen village's panel, which are under the map in every lens.
 import extra/term_ui as ui
 import extra/tui { Run, Style }
 import ./app { App }
 import ./fitting { shortened }
+import ./key_lines { key_style }
 import ./world { Work }
-
-const key_style = Style { color: :cyan, bold: true }
-const quiet = Style { dim: true }
 
 // What can be opened and closed in the chosen village, each with its key.
 pub fn village(app: App) {
@@ -38,7 +36,7 @@ fn work_row(app: App, key: Str, title: Str, work: Work, note: Str = "") {
       Run { text: key, style: key_style },
       Run { text: " {title.pad_end(15)}" },
       state,
-      Run { text: note.pad_start(5), style: quiet },
+      Run { text: note.pad_start(5), style: Style { dim: true } },
     ],
     wraps: false,
   )
@@ -58,39 +56,4 @@ pub fn news(app: App, columns: Int) {
   wording = "In {wave.year}, {wave.origin.title} began a new habit: {wave.habit.change}"
   sentence = shortened(wording, wave.habit.suffix(), columns)
   ui.label(if tui.display_width(sentence) < columns { "{sentence}." } else { sentence })
-}
-
-// Each pair is a key and what it does.
-pub fn key_line(keys: [(Str, Str)]) {
-  var runs = List<Run>()
-  for (key, action) in keys {
-    runs.push(Run { text: key, style: key_style })
-    runs.push(Run { text: " {action}  ", style: quiet })
-  }
-
-  tui.trim_row_end(edit runs)
-  ui.styled_text(runs, wraps: false)
-}
-
-// Shows as many of the first `keys` as leave room for those that are `kept`.
-pub fn fitted_key_line(keys: [(Str, Str)], kept: [(Str, Str)]) {
-  ui.with_size(height: :fixed(1), (columns, _) => {
-    var count = keys.size
-    while count > 0 and line_width(keys[..count] + kept) > columns { count -= 1 }
-    key_line(keys[..count] + kept)
-  })
-}
-
-// Writes more keys on the lower border of the panel that's just above the key line. Call it right
-// after that line: nothing fits below it, so the overlay goes above.
-pub fn keys_on_border(keys: [(Str, Str)]) {
-  ui.overlay(:below, () => ui.row(() => {
-    ui.label("╰ ")
-    key_line(keys)
-    ui.label(" ")
-  }))
-}
-
-pub fn line_width(keys: [(Str, Str)]) -> Int {
-  keys.map(((key, action)) => "{key} {action}").join("  ").char_count()
 }

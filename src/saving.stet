@@ -5,7 +5,7 @@ import system
 import extra/term_ui as ui
 import ./app { App, Request }
 import ./dialogs { is_declined }
-import ./panels { key_line }
+import ./key_lines { key_line }
 import ./savefile
 
 pub fn name_dialog(edit app: App, take request: Request) {

@@ -4,7 +4,7 @@ import extra/term_ui as ui
 import extra/tui { Style }
 import ./dialogs
 import ./game { Aim, judgment_year, tongues_needed, understanding_needed }
-import ./panels { key_line }
+import ./key_lines { key_line }
 import ./sounds { written }
 import ./timeline { Beginning, Timeline }
 import ./vocabulary { Entry, Meaning, Vocabulary, parse_spelling, word_count }

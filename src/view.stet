@@ -1,15 +1,15 @@
 // What the screen shows, and what each key does.
 import extra/term_ui as ui
-import extra/tui { Style }
 import ./app { App, years_per_leap }
 import ./dialogs
 import ./dictionary
 import ./etymology
-import ./game { tongues_needed, understanding_needed }
+import ./header
 import ./help
+import ./key_lines { fitted_key_line, key_line, keys_on_border }
 import ./lenses
 import ./map
-import ./panels { fitted_key_line, key_line }
+import ./panels
 import ./saving
 import ./world { years_per_turn }
 
@@ -23,9 +23,9 @@ pub fn show(edit app: App) {
     ui.is_pressed(:char('y')) returned true or saving.is_on_disk returned true
   }
 
-  ui.with_size(height: :fixed(1), (columns, _) => header(app, columns))
+  header.show(app)
   match app.page {
-    :map => ui.with_size((columns, rows) => map_page(edit app, columns, rows + 1))
+    :map => ui.with_size((columns, rows) => map_page(edit app, columns, header.height + rows))
     :history => history_page(edit app)
     :dictionary => dictionary_page(edit app)
     :help => help_page(edit app)
@@ -62,7 +62,7 @@ fn history_page(edit app: App) {
 
 fn dictionary_page(edit app: App) {
   dictionary.page(edit app)
-  fitted_key_line(
+  _ = fitted_key_line(
     [
       ("←→", "village"),
       ("↑↓", "word"),
@@ -95,7 +95,7 @@ fn map_page(edit app: App, columns: Int, rows: Int) {
     lenses.panel(app)
   })
 
-  map_key_line(app, columns)
+  map_key_line(app)
   map_keys(edit app)
   year_keys(edit app)
   if app.is_running and app.dialog is none and ui.every("turn", app.pace.turn_time) {
@@ -111,46 +111,8 @@ fn too_small_page(app: App) {
   ui.text("The map needs a terminal of at least {least_columns} by {least_rows}. {answer}")
 }
 
-// Where there's no room for everything, the measure that isn't the aim goes first, then the word
-// after the percentage, and then the clock.
-fn header(app: App, columns: Int) {
-  game = app.game()
-  of_present = if app.is_in_past() { " of {app.timeline.present.world.year}" } else { "" }
-  year = "Year {game.world.year}{of_present}"
-  clock = if app.is_running { "▸".repeat(Int(app.pace) + 1) } else { "paused" }
-  purse = "{game.coins} coins +{game.income()}"
-  percent = "{game.survey.average()}%"
-  tongues = game.survey.tongues().size.with_noun("tongue", "tongues")
-  (progress, brief, needed, other) = match game.aim {
-    :trade => ("{percent} understood", percent, "{understanding_needed}%", tongues)
-    :babel => (tongues, tongues, "{tongues_needed}", "{percent} understood")
-  }
-
-  forms = [
-    ("{year} {clock}", "{other}  ", "{progress} (aim {needed})"),
-    ("{year} {clock}", "", "{progress} (aim {needed})"),
-    ("{year} {clock}", "", "{brief} (aim {needed})"),
-    (year, "", "{brief} (aim {needed})"),
-  ]
-
-  (time, aside, score) = forms.first_where(((time, aside, score)) => {
-    "{time}  {purse}  {aside}{score}".char_count() <= columns
-  }) else forms[3]
-
-  ui.row(() => {
-    ui.label("{time}  ", style: Style { bold: true })
-    ui.label("{purse}  ", style: Style { color: :yellow })
-    ui.spacer()
-    ui.label(aside)
-    ui.label(score, style: Style {
-      color: if game.aim.is_met(game.survey) { :green } else { :red },
-      bold: true,
-    })
-  })
-}
-
 // The most useful keys come first.
-fn map_key_line(app: App, columns: Int) {
+fn map_key_line(app: App) {
   choice = match app.lens {
     :word => "word"
     :tongues => "tongue"
@@ -166,11 +128,8 @@ fn map_key_line(app: App, columns: Int) {
   }
 
   keys.extend([("tab", "view"), ("↑↓", choice), ("h", "history"), ("d", "words")])
-  kept: List<(Str, Str)> = [("?", "help"), ("q", "quit")]
-  fitted_key_line(keys, kept)
-  if panels.line_width(keys + kept) > columns {
-    panels.keys_on_border([("h", "history"), ("d", "dictionary")])
-  }
+  has_every_key = fitted_key_line(keys, kept: [("?", "help"), ("q", "quit")])
+  if not has_every_key { keys_on_border([("h", "history"), ("d", "dictionary")]) }
 }
 
 fn map_keys(edit app: App) {
