@@ -19,10 +19,10 @@ pub table Pace | turn_time: Duration {
 
 // Time passes only on the map, with no dialog over it.
 pub type Page = map | history | dictionary | help
-pub type Dialog = verdict | quitting | playing_on | naming(Request) | replacing(Request)
+pub type Dialog = verdict | quitting | playing_on | naming(SaveRequest) | replacing(SaveRequest)
 
 // A save that the player has asked for.
-pub data Request { name: Text, then_quits: Bool }
+pub data SaveRequest { name: Text, then_quits: Bool }
 
 // The file that was last saved or loaded, what it held then, and the moves of that game.
 pub data LastSave { name: Text, contents: Frozen<List<u8>>, moves: List<Moves> }
@@ -76,11 +76,6 @@ pub fn App.play_on(edit self) {
   @timeline.go_back_to(@timeline.present_turn() - @turns_back)
   (@turns_back, @is_running) = (0, false)
   @board.update(:year_chosen)
-}
-
-pub fn App.ask_to_save(edit self, then_quits: Bool = false) {
-  name = @last_save?.name else "islands-{@timeline.beginning.seed}.game"
-  @dialog = :naming(Request { name, then_quits })
 }
 
 // Notes that the file with this name has the game as it is now.

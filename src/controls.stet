@@ -3,7 +3,7 @@
 import extra/term_ui as ui
 import ./app { App, years_per_leap }
 import ./key_lines { fitted_key_line, key_line, keys_on_border }
-import ./saving
+import ./save_or_quit
 import ./world { years_per_turn }
 
 pub fn on_every_page(edit app: App) {
@@ -13,7 +13,7 @@ pub fn on_every_page(edit app: App) {
     if app.page is :map { app.return_to_present() } else { app.page = :map }
   }
 
-  if ui.is_pressed(:char('q')) { saving.quit_or_ask(edit app) }
+  if ui.is_pressed(:char('q')) { save_or_quit.quit_or_ask(edit app) }
 }
 
 pub fn on_history(edit app: App) {
@@ -86,7 +86,7 @@ fn map_keys(edit app: App) {
   if ui.is_pressed(:char(' ')) { app.is_running = not app.is_running }
   if ui.is_pressed(:char('n')) { app.pass_turn(:key) }
   if ui.is_pressed(:char('r')) and app.is_in_past() { app.dialog = :playing_on }
-  if ui.is_pressed(:char('w')) { app.ask_to_save() }
+  if ui.is_pressed(:char('w')) { save_or_quit.ask_for_name(edit app) }
   if ui.is_pressed(:char('+')) or ui.is_pressed(:char('=')) { app.change_pace(1) }
   if ui.is_pressed(:char('-')) { app.change_pace(-1) }
   if ui.is_pressed(:char('?')) { app.page = :help }

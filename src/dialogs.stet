@@ -1,9 +1,11 @@
-// The dialogs that can cover a game. The first screen has the one about quitting too.
+// The dialogs of the verdict and of playing on, and what other dialogs have in common.
 import extra/term_ui as ui
 import extra/tui { Style }
 import ./app { App }
 import ./game { Aim }
 import ./key_lines { key_line }
+
+pub const quitting_title = "Leave the islands?"
 
 table ending(aim: Aim, has_won: Bool) -> Str {
   :trade | true  => "You win! A trader can still haggle from Alder to Jetty."
@@ -45,22 +47,3 @@ pub fn playing_on(edit app: App) {
 }
 
 pub fn is_declined() -> Bool { ui.is_pressed(:char('n')) or ui.is_pressed(:escape) }
-
-pub type Answer = stay | save
-
-// Asks whether to quit, with a warning of what that would lose. The caller has to close the dialog
-// if there's an answer.
-pub fn quitting(warning: Str, offers_save: Bool = false) -> Answer? {
-  var answer: Answer? = none
-  ui.dialog("quitting", "Leave the islands?", gap: 1, () => {
-    ui.text(warning)
-    var keys: List<(Str, Str)> = [("y", "quit"), ("esc", "stay")]
-    if offers_save { keys.insert(1, ("w", "save and quit")) }
-    key_line(keys)
-    if ui.is_pressed(:char('y')) { ui.quit() }
-    if offers_save and ui.is_pressed(:char('w')) { answer = :save }
-    if is_declined() { answer = :stay }
-  })
-
-  answer
-}

@@ -1,41 +1,13 @@
-// Saving a game: the questions that the player is asked, and the writing of the file.
+// Saving a game: checking its file, and writing it.
 import file_details
 import io
 import system
-import extra/term_ui as ui
-import ./app { App, Request }
-import ./dialogs { is_declined }
-import ./key_lines { key_line }
+import ./app { App, SaveRequest }
+import ./save_or_quit { quit_or_ask, report }
 import ./savefile
 
-pub fn name_dialog(edit app: App, take request: Request) {
-  ui.dialog("naming", "Save the game as", gap: 1, () => {
-    is_done = ui.text_input("name", edit request.name)
-    app.dialog = :naming(request)
-    key_line([
-      ("enter", if request.then_quits { "save and quit" } else { "save" }),
-      ("esc", "cancel"),
-    ])
-    if is_done { save(edit app, request, is_confirmed: false) }
-    if ui.is_pressed(:escape) { app.dialog = none }
-  })
-}
-
-pub fn replace_dialog(edit app: App, request: Request) {
-  ui.dialog("replacing", "Replace the file?", gap: 1, () => {
-    ui.text("There's already a file named {request.name}.")
-    key_line([("y", "replace it"), ("esc", "keep it")])
-    if ui.is_pressed(:char('y')) { save(edit app, request, is_confirmed: true) }
-    if is_declined() { report(edit app, "The game wasn't saved.") }
-  })
-}
-
-pub fn quit_or_ask(edit app: App) {
-  if is_on_disk(app) { ui.quit() } else { app.dialog = :quitting }
-}
-
 // Whether the game is as it was last saved or loaded, and that file still holds what it did then.
-fn is_on_disk(app: App) -> Bool {
+pub fn is_on_disk(app: App) -> Bool {
   claim if result {
     app.last_save is some(last)
       and last.moves == app.timeline.moves
@@ -81,7 +53,7 @@ spec fn was_read(path: Path, contents: [u8]) -> Bool {
 }
 
 // Either way of writing leaves an earlier file whole until the new one is.
-fn save(edit app: App, request: Request, is_confirmed: Bool) {
+pub fn save(edit app: App, request: SaveRequest, is_confirmed: Bool) {
   claim never uses files except [files.read, io.save, io.save_new]
 
   // Unless the player has said yes, it replaces only what this game last saved or loaded.
@@ -116,10 +88,4 @@ fn save(edit app: App, request: Request, is_confirmed: Bool) {
   app.mark_saved(request.name, file)
   report(edit app, "Saved as {request.name}.")
   if request.then_quits { quit_or_ask(edit app) }
-}
-
-// Closes the dialog. Only the map shows a notice.
-fn report(edit app: App, text: Str) {
-  (app.dialog, app.page) = (none, :map)
-  app.board.post(:plain(text))
 }

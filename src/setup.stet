@@ -2,7 +2,7 @@
 import random { Rng }
 import extra/term_ui as ui
 import extra/tui { Style }
-import ./dialogs
+import ./dialogs { is_declined, quitting_title }
 import ./game { Aim, judgment_year, tongues_needed, understanding_needed }
 import ./key_lines { key_line }
 import ./sounds { written }
@@ -72,9 +72,7 @@ pub fn show(edit setup: Setup) -> Timeline? {
   })
 
   if setup.draft is not none { respelling_dialog(edit setup) }
-  if setup.is_quitting and dialogs.quitting("The respelled words will be lost.") is :stay {
-    setup.is_quitting = false
-  }
+  if setup.is_quitting { quit_dialog(edit setup) }
 
   if ui.is_pressed(:char('t')) { setup.aim = :trade }
   if ui.is_pressed(:char('b')) { setup.aim = :babel }
@@ -134,5 +132,14 @@ fn respelling_dialog(edit setup: Setup) {
     key_line([("enter", "use it"), ("esc", "keep the old one")])
     if is_done { setup.respell(typed) }
     if ui.is_pressed(:escape) { setup.draft = none }
+  })
+}
+
+fn quit_dialog(edit setup: Setup) {
+  ui.dialog("quitting", quitting_title, gap: 1, () => {
+    ui.text("The respelled words will be lost.")
+    key_line([("y", "quit"), ("esc", "stay")])
+    if ui.is_pressed(:char('y')) { ui.quit() }
+    if is_declined() { setup.is_quitting = false }
   })
 }

@@ -10,6 +10,7 @@ import ./help
 import ./lenses
 import ./map
 import ./panels
+import ./save_or_quit
 import ./saving
 
 // Below this, the villages would cover each other.
@@ -42,14 +43,10 @@ pub fn show(edit app: App) {
   controls.on_every_page(edit app)
   match app.dialog {
     some(:verdict) => dialogs.verdict(edit app)
-    some(:quitting) => match dialogs.quitting("The game isn't saved.", offers_save: true) {
-      some(:stay) => app.dialog = none
-      some(:save) => app.ask_to_save(then_quits: true)
-      none => {}
-    }
+    some(:quitting) => save_or_quit.quit_dialog(edit app)
     some(:playing_on) => dialogs.playing_on(edit app)
-    some(:naming(request)) => saving.name_dialog(edit app, request)
-    some(:replacing(request)) => saving.replace_dialog(edit app, request)
+    some(:naming(request)) => save_or_quit.name_dialog(edit app, request)
+    some(:replacing(request)) => save_or_quit.replace_dialog(edit app, request)
     none => {}
   }
 }
