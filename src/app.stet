@@ -2,7 +2,8 @@
 import ./chart { Site, site_count }
 import ./game { Game, judgment_year }
 import ./notice { Mover, NoticeBoard }
-import ./timeline { Moves, Timeline }
+import ./saving { LastSave }
+import ./timeline { Timeline }
 import ./turn { is_turn }
 import ./vocabulary { Meaning, word_count }
 import ./world { Work, years_per_turn }
@@ -23,9 +24,6 @@ pub type Dialog = verdict | quitting | playing_on | naming(SaveRequest) | replac
 
 // A save that the player has asked for.
 pub data SaveRequest { name: Text, then_quits: Bool }
-
-// The file that was last saved or loaded, what it held then, and the moves of that game.
-pub data LastSave { name: Text, contents: Frozen<List<u8>>, moves: List<Moves> }
 
 // What the map says about each village.
 pub type Lens = word | tongues | changes
@@ -76,11 +74,6 @@ pub fn App.play_on(edit self) {
   @timeline.go_back_to(@timeline.present_turn() - @turns_back)
   (@turns_back, @is_running) = (0, false)
   @board.update(:year_chosen)
-}
-
-// Notes that the file with this name has the game as it is now.
-pub fn App.mark_saved(edit self, name: Str, take contents: List<u8>) {
-  @last_save = LastSave { name, contents: Frozen.of(contents), moves: @timeline.moves }
 }
 
 pub fn App.move_site(edit self, step: Int) {

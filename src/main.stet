@@ -16,7 +16,7 @@ import ./vocabulary { Entry }
 claim never uses files except [files.read, saving.save]
 
 // Only the player's y confirms that a file may be replaced.
-claim before saving.save(_, _, is_confirmed) inside view.show {
+claim before saving.save(_, _, _, is_confirmed) inside view.show {
   not is_confirmed or ui.is_pressed(:char('y')) returned true
 }
 
@@ -65,28 +65,17 @@ fn read_words(file: cli.File?) -> List<Entry> {
   if file is some(named) { vocabulary.parse(io.read_text(named.path())) } else { [] }
 }
 
-// The rest of a file isn't read unless it begins as a game does, since it could be of any size.
-fn load(file: cli.File) -> App {
-  var input = io.reader(file.path())
-  _ = input.fill(savefile.signature.size)
-  if not input.buffered().starts_with(savefile.signature) { fail savefile.Flaw.not_a_game }
-  contents = input.read_all()
-  var app = App { timeline: savefile.decode(contents) }
-  app.mark_saved(file.text(), contents)
-  app
-}
-
 fn main() -> u8 {
   options = cli.read<Options>("islands") catch e { return cli.report(e) }
   if options.load is some(file) {
-    app = load(file) catch e {
+    (timeline, last_save) = saving.load(file.path(), file.text()) catch e {
       return match e {
         io.Error(reason) => io.report(2, "islands: can't load the game: {reason}")
         savefile.Flaw(flaw) => io.report(2, "islands: can't load {file}: {flaw.message}")
       }
     }
 
-    return play(:playing(app))
+    return play(:playing(App { timeline, last_save }))
   }
 
   supplied = read_words(options.words) catch e {

@@ -18,7 +18,7 @@ pub fn name_dialog(edit app: App, take request: SaveRequest) {
       ("enter", if request.then_quits { "save and quit" } else { "save" }),
       ("esc", "cancel"),
     ])
-    if is_done { saving.save(edit app, request, is_confirmed: false) }
+    if is_done { try_saving(edit app, request, is_confirmed: false) }
     if ui.is_pressed(:escape) { app.dialog = none }
   })
 }
@@ -27,13 +27,18 @@ pub fn replace_dialog(edit app: App, request: SaveRequest) {
   ui.dialog("replacing", "Replace the file?", gap: 1, () => {
     ui.text("There's already a file named {request.name}.")
     key_line([("y", "replace it"), ("esc", "keep it")])
-    if ui.is_pressed(:char('y')) { saving.save(edit app, request, is_confirmed: true) }
+    if ui.is_pressed(:char('y')) { try_saving(edit app, request, is_confirmed: true) }
     if is_declined() { report(edit app, "The game wasn't saved.") }
   })
 }
 
 pub fn quit_or_ask(edit app: App) {
-  if saving.is_on_disk(app) { ui.quit() } else { app.dialog = :quitting }
+  // It's this game that's looked for, in its own last file.
+  claim before saving.is_on_disk(timeline, last_save) {
+    identical(timeline, old app.timeline) and identical(last_save, old app.last_save)
+  }
+
+  if saving.is_on_disk(app.timeline, app.last_save) { ui.quit() } else { app.dialog = :quitting }
 }
 
 pub fn quit_dialog(edit app: App) {
@@ -46,8 +51,27 @@ pub fn quit_dialog(edit app: App) {
   })
 }
 
+fn try_saving(edit app: App, request: SaveRequest, is_confirmed: Bool) {
+  // The save goes by the name that was asked for, and by this game's own last file.
+  claim before saving.save(_, name, last_save, _) {
+    name == request.name and identical(last_save, old app.last_save)
+  }
+
+  match saving.save(app.timeline, request.name, app.last_save, is_confirmed) {
+    :saved(last_save) => {
+      app.last_save = last_save
+      report(edit app, "Saved as {request.name}.")
+      if request.then_quits { quit_or_ask(edit app) }
+    }
+    :needs_confirming => app.dialog = :replacing(request)
+    :needs_name => report(edit app, "Can't save: the file needs a name.")
+    // The reason comes first, since a long name would push it off the screen.
+    :failed(e) => report(edit app, "Can't save: {e.reason} ({request.name}).")
+  }
+}
+
 // Closes the dialog. Only the map shows a notice.
-pub fn report(edit app: App, text: Str) {
+fn report(edit app: App, text: Str) {
   (app.dialog, app.page) = (none, :map)
   app.board.post(:plain(text))
 }

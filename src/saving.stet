@@ -1,27 +1,94 @@
-// Saving a game: checking its file, and writing it.
+// A game's file on the disk: loading it, saving it, and checking that it still holds what it did.
+// save_or_quit.stet asks the player the questions, and savefile.stet has the format.
 import file_details
 import io
 import system
-import ./app { App, SaveRequest }
-import ./save_or_quit { quit_or_ask, report }
 import ./savefile
+import ./timeline { Moves, Timeline }
+
+// The file that was last saved or loaded, what it held then, and the moves of that game.
+pub data LastSave { name: Text, contents: Frozen<List<u8>>, moves: List<Moves> }
+
+pub type SaveOutcome = saved(LastSave) | needs_name | needs_confirming | failed(io.Error)
+
+fn LastSave.new(name: Str, take contents: List<u8>, timeline: Timeline) -> LastSave {
+  LastSave { name, contents: Frozen.of(contents), moves: timeline.moves }
+}
+
+// `name` is the path as the player wrote it. The rest of a file isn't read unless it begins as a
+// game does, since it could be of any size.
+pub fn load(path: Path, name: Str) -> (Timeline, LastSave) {
+  var input = io.reader(path)
+  _ = input.fill(savefile.signature.size)
+  if not input.buffered().starts_with(savefile.signature) { fail savefile.Flaw.not_a_game }
+  contents = input.read_all()
+  timeline = savefile.decode(contents)
+  last_save = LastSave(name, contents, timeline)
+  (timeline, last_save)
+}
+
+// `is_confirmed` is whether the player has agreed to replace a file of that name.
+pub fn save(
+  timeline: Timeline,
+  name: Str,
+  last_save: LastSave?,
+  is_confirmed: Bool,
+) -> SaveOutcome {
+  claim never uses files except [files.read, io.save, io.save_new]
+
+  // Unless the player has said yes, it replaces only what this game last saved or loaded.
+  claim before io.save(target, _, _) {
+    is_confirmed
+      or io.stat(target) returned none
+      or (last_save is some(last) and was_read(target, last.contents))
+  }
+
+  // It writes to the file that the player named, and to no other.
+  claim before io.save(target, _, _) { target == system.any_path(name) }
+  claim before io.save_new(target, _, _) { target == system.any_path(name) }
+
+  if name.is_empty() { return :needs_name }
+
+  (path, contents) = (path_of(name), savefile.encode(timeline))
+  may_replace = is_confirmed or (last_save is some(last) and last.allows_replacing(name))
+
+  // Either way of writing leaves an earlier file whole until the new one is.
+  (if may_replace { io.save(path, contents) } else { io.save_new(path, contents) }) catch e {
+    return if e.reason is :exists and not may_replace { :needs_confirming } else { :failed(e) }
+  }
+
+  :saved(LastSave(name, contents, timeline))
+}
+
+// Whether `name` leads to this file, and nothing but this save would be lost with it.
+fn LastSave.allows_replacing(self, name: Str) -> Bool {
+  // The name may be spelled another way. If there's no telling, the player will be asked.
+  path = path_of(name)
+  is_same_file = io.is_same_file(path_of(@name), path) catch _ { false }
+  (is_same_file and holds(path, @contents)) or (name == @name and is_dangling_link(path))
+}
 
 // Whether the game is as it was last saved or loaded, and that file still holds what it did then.
-pub fn is_on_disk(app: App) -> Bool {
+pub fn is_on_disk(timeline: Timeline, last_save: LastSave?) -> Bool {
   claim if result {
-    app.last_save is some(last)
-      and last.moves == app.timeline.moves
+    last_save is some(last)
+      and last.moves == timeline.moves
       and was_read(system.any_path(last.name), last.contents)
   }
 
-  last = app.last_save else return false
+  last = last_save else return false
 
   // The same moves give the same game, so it doesn't matter what was played and lost in between.
-  last.moves == app.timeline.moves and holds(path_of(last.name), last.contents)
+  last.moves == timeline.moves and holds(path_of(last.name), last.contents)
 }
 
 // The player typed the name, so it may lead anywhere.
 fn path_of(name: Str) -> Path { system.any_path(name) }
+
+// A link to a file can outlast it, and `io.save_new` would take that for a file.
+fn is_dangling_link(path: Path) -> Bool {
+  (io.exists(path) and io.stat(path) is none) catch _ { false }
+}
 
 // Whether it's an ordinary file with just these contents. One that can't be read isn't. This never
 // waits for a pipe, or reads on through a larger file.
@@ -31,18 +98,6 @@ fn holds(path: Path, contents: [u8]) -> Bool {
   found == contents
 }
 
-// The name may be spelled another way. If there's no telling, the player will be asked.
-fn is_last_file_unchanged(app: App, path: Path) -> Bool {
-  last = app.last_save else return false
-  (io.is_same_file(path_of(last.name), path) catch _ { false }) and holds(path, last.contents)
-}
-
-// A link to the file can outlast it, and `io.save_new` would take that for a file.
-fn is_link_to_lost_file(app: App, name: Str) -> Bool {
-  path = path_of(name)
-  (app.last_save?.name == name and io.exists(path) and io.stat(path) is none) catch _ { false }
-}
-
 // This call has read the whole of an ordinary file at `path`, and found just these contents.
 spec fn was_read(path: Path, contents: [u8]) -> Bool {
   any file_details.open_regular_file(opened) returned file {
@@ -50,42 +105,4 @@ spec fn was_read(path: Path, contents: [u8]) -> Bool {
       source.name == file.name and found == contents
     }
   }
-}
-
-// Either way of writing leaves an earlier file whole until the new one is.
-pub fn save(edit app: App, request: SaveRequest, is_confirmed: Bool) {
-  claim never uses files except [files.read, io.save, io.save_new]
-
-  // Unless the player has said yes, it replaces only what this game last saved or loaded.
-  claim before io.save(target, _, _) {
-    is_confirmed
-      or io.stat(target) returned none
-      or ((old app).last_save is some(last) and was_read(target, last.contents))
-  }
-
-  // It writes to the file that the player named, and to no other.
-  claim before io.save(target, _, _) { target == system.any_path(request.name) }
-  claim before io.save_new(target, _, _) { target == system.any_path(request.name) }
-
-  if request.name.is_empty() {
-    return report(edit app, "Can't save: the file needs a name.")
-  }
-
-  (path, file) = (path_of(request.name), savefile.encode(app.timeline))
-  may_replace =
-    is_confirmed or is_last_file_unchanged(app, path) or is_link_to_lost_file(app, request.name)
-  (if may_replace { io.save(path, file) } else { io.save_new(path, file) }) catch e {
-    if e.reason is :exists and not may_replace {
-      app.dialog = :replacing(request)
-    } else {
-      // The reason comes first, since a long name would push it off the screen.
-      report(edit app, "Can't save: {e.reason} ({request.name}).")
-    }
-
-    return
-  }
-
-  app.mark_saved(request.name, file)
-  report(edit app, "Saved as {request.name}.")
-  if request.then_quits { quit_or_ask(edit app) }
 }

@@ -3,7 +3,7 @@ import io
 import system { FakeDisk }
 import extra/term_ui as ui
 import ./playing { Player, clear_input, escape }
-import ./saving { year_saved_in }
+import ./save_or_quit { year_saved_in }
 
 with Fs, Disk, FileInfo, FileControl = FakeDisk.new()
 
