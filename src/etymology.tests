@@ -94,19 +94,19 @@ test "after a thousand years, every history as it's shown replays to the word as
 
   for site in Site.all {
     for meaning, word in game.world.words(site) {
-      rows = lines(word)
+      rows = lines_of(word)
       var spelling = written(settlers[meaning].spelling)
-      expect rows[0][1].text.trim() == spelling
+      expect rows[0].spelling.trim() == spelling
       for row in rows[1..] {
-        if row[2].text.starts_with("borrowed from ") {
+        if row.explanation.starts_with("borrowed from ") {
           loans += 1
         } else {
-          changed = by_hand(spelling, row[2].text)
+          changed = by_hand(spelling, row.explanation)
           expect changed != spelling
           (spelling, changes) = (changed, changes + 1)
         }
 
-        expect row[1].text.trim() == spelling
+        expect row.spelling.trim() == spelling
       }
 
       expect spelling == written(word.spelling)
@@ -119,7 +119,7 @@ test "after a thousand years, every history as it's shown replays to the word as
 test "spellings stay in one column when the years reach four digits" {
   var word = Word.new("tapu".char_list())
   for year in [5, 1005] { word = word.lent(:brine, :dune, year) }
-  expect lines(word).map(row => row[0].text) == ["  Settlers ", "   5 Dune  ", "1005 Dune  "]
+  expect lines_of(word).map(row => row.occasion) == ["  Settlers ", "   5 Dune  ", "1005 Dune  "]
 }
 
 test "a long history is cut short in its panel, and whole on its page, where time stands still" {

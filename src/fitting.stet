@@ -1,5 +1,6 @@
 // Fitting text to a narrow place. The widgets cut off a line's end, which is where its numbers are.
 import extra/tui
+import ./sounds { Habit }
 
 // Shortens `text` to fit in `room` columns with the whole of `kept` after it. At least the ellipsis
 // is left, even if that's too wide.
@@ -11,4 +12,9 @@ test shortened {
   "began", " 925", 9 => "began 925"
   "began", " 925", 8 => "beg… 925"
   "began", " 925", 0 => "… 925"
+}
+
+// Shortens the wording of a habit's name, and keeps its number.
+pub fn shortened_name(habit: Habit, room: Int) -> Text {
+  shortened("{habit.change}", habit.suffix(), room)
 }

@@ -5,7 +5,7 @@ import ./app { App }
 import ./chart { Site, site_count }
 import ./drift
 import ./etymology
-import ./fitting { shortened }
+import ./fitting { shortened_name }
 import ./map { Caption }
 import ./sounds { Habit, written }
 import ./world { Wave, years_per_turn }
@@ -114,7 +114,7 @@ fn change_row(year: Int, habit: Habit, reach: Int, is_spreading: Bool, width: In
   var room = width - date.size - share.size
   is_flagged = is_spreading and "{habit}{flag}".char_count() <= room
   if is_flagged { room -= flag.size }
-  name = shortened("{habit.change}", habit.suffix(), room)
+  name = shortened_name(habit, room)
   [
     Run { text: date, style: Style { dim: true } },
     Run { text: name.pad_end(min(32 - share.size, room)) + share },

@@ -2,7 +2,7 @@
 import extra/term_ui as ui
 import extra/tui { Run, Style }
 import ./app { App }
-import ./fitting { shortened }
+import ./fitting { shortened_name }
 import ./key_lines { key_style }
 import ./world { Work }
 
@@ -53,7 +53,7 @@ pub fn news(app: App, columns: Int) {
   wave = app.game().world.waves.last()
     else return ui.label("The settlers have landed. Space starts and stops the years.")
 
-  wording = "In {wave.year}, {wave.origin.title} began a new habit: {wave.habit.change}"
-  sentence = shortened(wording, wave.habit.suffix(), columns)
+  opening = "In {wave.year}, {wave.origin.title} began a new habit: "
+  sentence = opening + shortened_name(wave.habit, columns - tui.display_width(opening))
   ui.label(if tui.display_width(sentence) < columns { "{sentence}." } else { sentence })
 }
