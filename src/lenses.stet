@@ -19,6 +19,10 @@ const chosen_style = Style { color: :yellow }
 // How many words of each tongue its row shows.
 const sample_size = 5
 
+// The reaches line up at the end of this many columns. That's room for the longest wording, as in
+// "a → ai before a consonant  10/10", so only a name with a number can push one out of line.
+const name_and_reach_width = 32
+
 pub fn captions(app: App) -> List<Caption> {
   match app.lens {
     :word => word_captions(app)
@@ -60,19 +64,24 @@ fn tongue_captions(app: App) -> List<Caption> {
 fn tongues_panel(app: App) {
   tongues = app.game().survey.tongues()
   title = "Tongues, and how well {app.site.title} follows them"
-  list_panel(title, tongues.size, app.game().survey.tongue_of(app.site), (index, _) => {
-    speakers = tongues[index]
-    others = if speakers.size > 1 { "+{speakers.size - 1}" } else { "" }
-    sample = app.game().world.words(speakers[0])[..sample_size].map(word => written(word.spelling))
-    [
-      Run {
-        text: " {tongue_letter(index)} ",
-        style: Style { color: :numbered(16), background: :numbered(group_colors[index]) },
-      },
-      Run { text: " {speakers[0].title} {others}".pad_end(10) },
-      Run { text: sample.join(" "), style: Style { italic: true } },
-    ]
+  ui.panel(title, width: :fill, height: :fill, () => {
+    rows_around(app.game().survey.tongue_of(app.site), tongues.size, (tongue, _) => {
+      tongue_row(app, tongue, tongues[tongue])
+    })
   })
+}
+
+fn tongue_row(app: App, tongue: Size, speakers: [Site]) -> List<Run> {
+  others = if speakers.size > 1 { "+{speakers.size - 1}" } else { "" }
+  sample = app.game().world.words(speakers[0])[..sample_size].map(word => written(word.spelling))
+  [
+    Run {
+      text: " {tongue_letter(tongue)} ",
+      style: Style { color: :numbered(16), background: :numbered(group_colors[tongue]) },
+    },
+    Run { text: " {speakers[0].title} {others}".pad_end(10) },
+    Run { text: sample.join(" "), style: Style { italic: true } },
+  ]
 }
 
 fn will_be_catching(app: App, wave: Wave, site: Site) -> Bool {
@@ -90,62 +99,61 @@ fn change_caption(app: App, site: Site) -> Caption {
   }
 }
 
-// The newest change is at the top.
+// The newest is at the top. If the chosen one's name is shortened, the lower border has it whole.
 fn changes_panel(app: App) {
   waves = app.game().world.waves
-  title = "Sound changes, and who caught them"
-  if waves.is_empty() {
-    return ui.panel(title, width: :fill, height: :fill, () => ui.label("No sound has changed yet."))
-  }
+  ui.panel("Sound changes, and who caught them", width: :fill, height: :fill, () => {
+    if waves.is_empty() { return ui.label("No sound has changed yet.") }
 
-  (chosen, name) = (waves.size - 1 - app.wave_shown(), "{waves[app.wave_shown()].habit}")
-  list_panel(title, waves.size, chosen, name, (index, width) => {
-    wave = waves[waves.size - 1 - index]
-    reach = Site.all.count(site => wave.has_reached(site))
-    is_spreading = reach < site_count and Site.all.any(site => will_be_catching(app, wave, site))
-    change_row(wave.year, wave.habit, reach, is_spreading, width)
-  })
-}
-
-// A long name takes up the padding before its reach, and only then pushes that to the right. Where
-// the row is too wide even with no padding, "new" gives way, and then the wording.
-fn change_row(year: Int, habit: Habit, reach: Int, is_spreading: Bool, width: Int) -> List<Run> {
-  (date, share, flag) = ("{year} ".pad_start(5), " {reach}/{site_count}", " new")
-  var room = width - date.size - share.size
-  is_flagged = is_spreading and "{habit}{flag}".char_count() <= room
-  if is_flagged { room -= flag.size }
-  name = shortened_name(habit, room)
-  [
-    Run { text: date, style: Style { dim: true } },
-    Run { text: name.pad_end(min(32 - share.size, room)) + share },
-    Run { text: if is_flagged { flag } else { "" }, style: Style { color: catching_color } },
-  ]
-}
-
-// Shows the rows around the chosen one. `row` is given a row's position and its width. If the
-// chosen row doesn't have the whole of `chosen_name`, that goes on the lower border.
-fn list_panel(
-  title: Str,
-  count: Size,
-  chosen: Size,
-  chosen_name: Str = "",
-  row: fn(Size, Int) -> List<Run>,
-) {
-  ui.panel(title, width: :fill, height: :fill, () => {
-    var has_name = true
-    ui.with_size((width, height) => {
-      first = max(min(chosen - height / 2, count - height), 0)
-      for index in first..min(first + height, count) {
-        marker = Run { text: if index == chosen { "▸" } else { " " }, style: chosen_style }
-        runs = row(index, width - 1)
-        if index == chosen { has_name = runs.any(run => run.text.contains(chosen_name)) }
-        ui.styled_text([marker] + runs, wraps: false)
-      }
+    chosen = waves.size - 1 - app.wave_shown()
+    var is_chosen_shortened = false
+    rows_around(chosen, waves.size, (index, width) => {
+      wave = waves[waves.size - 1 - index]
+      reach = Site.all.count(site => wave.has_reached(site))
+      is_spreading = reach < site_count and Site.all.any(site => will_be_catching(app, wave, site))
+      row = change_row(wave.year, wave.habit, reach, is_spreading, width)
+      if index == chosen { is_chosen_shortened = row.is_shortened }
+      row.runs
     })
 
     // A name that's wider than the panel spreads to the left, over the next one's border.
-    if not has_name {
-      ui.overlay(:below, () => ui.label(" {chosen_name} ", style: chosen_style))
+    if is_chosen_shortened {
+      ui.overlay(:below, () => ui.label(" {waves[app.wave_shown()].habit} ", style: chosen_style))
+    }
+  })
+}
+
+data ChangeRow { runs: List<Run>, is_shortened: Bool }
+
+// A long name takes up the padding before its reach, and only then pushes that to the right. Where
+// the row is too wide even with no padding, "new" gives way, and then the wording.
+fn change_row(year: Int, habit: Habit, reach: Int, is_spreading: Bool, width: Int) -> ChangeRow {
+  (date, share, flag) = ("{year} ".pad_start(5), " {reach}/{site_count}", " new")
+  whole_name = "{habit}"
+  name_width = tui.display_width(whole_name)
+  var room = width - tui.display_width(date) - tui.display_width(share)
+  is_flagged = is_spreading and name_width + tui.display_width(flag) <= room
+  if is_flagged { room -= tui.display_width(flag) }
+  is_shortened = name_width > room
+  name = if is_shortened { shortened_name(habit, room) } else { whole_name }
+  padded_width = min(name_and_reach_width - tui.display_width(share), room)
+  runs: List<Run> = [
+    Run { text: date, style: Style { dim: true } },
+    Run { text: name.pad_end(padded_width) + share },
+    Run { text: if is_flagged { flag } else { "" }, style: Style { color: catching_color } },
+  ]
+
+  ChangeRow { runs, is_shortened }
+}
+
+// Shows as many of a list's rows as fit, around the chosen one. `row` is given a row's position and
+// its width.
+fn rows_around(chosen: Size, count: Size, row: fn(Size, Int) -> List<Run>) {
+  ui.with_size((width, height) => {
+    first = max(min(chosen - height / 2, count - height), 0)
+    for index in first..min(first + height, count) {
+      marker = Run { text: if index == chosen { "▸" } else { " " }, style: chosen_style }
+      ui.styled_text([marker] + row(index, width - 1), wraps: false)
     }
   })
 }

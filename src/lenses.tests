@@ -3,11 +3,13 @@ import ./screens { caption_under, list_in, map_in }
 import ./sounds { Change, Outcome, Place }
 
 // The list has 47 columns of an 80 by 24 screen.
-fn listed(row: fn(Int) -> List<Run>) -> Text {
+fn listed(row: fn(Int) -> ChangeRow) -> Text {
   var session = ui.Session.new((47, 3))
   session
     .render((edit provider) => with ui.View = edit provider {
-      list_panel("", 1, 0, (_, width) => row(width))
+      ui.panel("", width: :fill, height: :fill, () => {
+        rows_around(0, 1, (_, width) => row(width).runs)
+      })
     })
     .text()
 }
@@ -36,7 +38,7 @@ test "a row gives up its padding, then the word new, and then its wording" {
     (31, " 925 p → f at the sta… (2) 4/10"),
   )
 
-  expect change_row(925, habit, 4, true, width).map(run => run.text).join("") == text
+  expect change_row(925, habit, 4, true, width).runs.map(run => run.text).join("") == text
 }
 
 test "the lens of tongues shows how well the chosen village understands each other one" {
