@@ -1,4 +1,8 @@
 // Fitting text to a narrow place. The widgets cut off a line's end, which is where its numbers are.
+//
+// Whether a text fits is measured in columns, by `tui.display_width`. Padding goes by characters,
+// since `pad_start` and `pad_end` do. Every letter and sign of the game's own is one column wide,
+// so the two differ only for a word's meaning, which may have any character.
 import extra/tui
 import ./sounds { Habit }
 

@@ -16,7 +16,7 @@ pub fn show(app: App) {
 fn draw(app: App, columns: Int) {
   game = app.game()
   purse = "{game.coins} coins +{game.income()}  "
-  form = fullest_form(app, columns - purse.char_count())
+  form = fullest_form(app, columns - tui.display_width(purse))
   ui.row(() => {
     ui.label("{form.time}  ", style: Style { bold: true })
     ui.label(purse, style: Style { color: :yellow })
@@ -49,4 +49,4 @@ fn fullest_form(app: App, room: Int) -> Form {
   fuller.first_where(form => form.width() <= room) else barest
 }
 
-fn Form.width(self) -> Int { "{@time}  {@aside}{@score}".char_count() }
+fn Form.width(self) -> Int { tui.display_width("{@time}  {@aside}{@score}") }

@@ -3,13 +3,14 @@ import extra/term_ui as ui
 import extra/tui { Run, Style }
 
 pub const key_style = Style { color: :cyan, bold: true }
+const gap = "  "
 
 // Each pair is a key and what it does.
 pub fn key_line(keys: [(Str, Str)]) {
   var runs = List<Run>()
   for (key, action) in keys {
     runs.push(Run { text: key, style: key_style })
-    runs.push(Run { text: " {action}  ", style: Style { dim: true } })
+    runs.push(Run { text: " {action}{gap}", style: Style { dim: true } })
   }
 
   tui.trim_row_end(edit runs)
@@ -21,15 +22,22 @@ pub fn key_line(keys: [(Str, Str)]) {
 pub fn fitted_key_line(keys: [(Str, Str)], kept: [(Str, Str)]) -> Bool {
   var count = keys.size
   ui.with_size(height: :fixed(1), (columns, _) => {
-    while count > 0 and line_width(keys[..count] + kept) > columns { count -= 1 }
+    var width = keys.sum(entry_width) + kept.sum(entry_width) - tui.display_width(gap)
+    while count > 0 and width > columns {
+      count -= 1
+      width -= entry_width(keys[count])
+    }
+
     key_line(keys[..count] + kept)
   })
 
   count == keys.size
 }
 
-fn line_width(keys: [(Str, Str)]) -> Int {
-  keys.map(((key, action)) => "{key} {action}").join("  ").char_count()
+// This includes the gap, which a line's last entry doesn't have.
+fn entry_width(entry: (Str, Str)) -> Int {
+  (key, action) = entry
+  tui.display_width("{key} {action}{gap}")
 }
 
 // Writes more keys on the lower border of the panel that's just above the key line. Call it right

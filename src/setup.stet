@@ -116,6 +116,7 @@ fn word_cell(entry: Entry, width: Int) {
 // The meaning gives way to the word, and to a space before the next cell. A word that can't be
 // whole even so leaves the meaning its usual width.
 fn fitted_meaning(entry: Entry, width: Int) -> Text {
+  // Each letter takes one column, and measuring a screenful of long words would be slow.
   spare = width - entry.spelling.size - 1
   room = if spare < 1 { meaning_width } else { max(spare - 1, 1) }
   meaning = tui.truncate(entry.meaning, room)
