@@ -37,8 +37,8 @@ pub data App {
   lens: Lens = :word,
   site: Site = :alder,
   meaning: Meaning = 0,
-  // The position of the chosen sound change, which may not have begun by the year that's shown.
-  wave: Size = 0,
+  // The chosen wave's position in `World.waves`. It may not have begun by the year that's shown.
+  wave_index: Size = 0,
   pace: Pace = :steady,
   is_running: Bool = false,
   board: NoticeBoard = NoticeBoard(),
@@ -50,8 +50,8 @@ pub fn App.game(self) -> read Game { @timeline.game_in(@timeline.present_turn() 
 
 pub fn App.is_in_past(self) -> Bool { @turns_back > 0 }
 
-// Until the chosen change has begun, the newest stands in for it.
-pub fn App.wave_shown(self) -> Size { min(@wave, max(@game().world.waves.size - 1, 0)) }
+// Until the chosen wave has begun, the newest stands in for it.
+pub fn App.shown_wave_index(self) -> Size { min(@wave_index, max(@game().world.waves.size - 1, 0)) }
 
 // Shows an earlier or a later year, from year 0 to the present, and stops the clock.
 pub fn App.move_year(edit self, years: Int) {
@@ -70,7 +70,7 @@ pub fn App.return_to_present(edit self) {
 pub fn App.play_on(edit self) {
   require @is_in_past()
 
-  @wave = @wave_shown()
+  @wave_index = @shown_wave_index()
   @timeline.go_back_to(@timeline.present_turn() - @turns_back)
   (@turns_back, @is_running) = (0, false)
   @board.update(:year_chosen)
@@ -83,7 +83,7 @@ pub fn App.move_site(edit self, step: Int) {
 // The lens of changes begins at the newest.
 pub fn App.next_lens(edit self) {
   @lens = Lens.all[(Int(@lens) + 1) % Lens.all.size]
-  @wave = max(@game().world.waves.size - 1, 0)
+  @wave_index = max(@game().world.waves.size - 1, 0)
 }
 
 // Moves down or up the lens's list, of words, tongues or changes.
@@ -95,8 +95,8 @@ pub fn App.move_choice(edit self, step: Int) {
       @site = tongues[(@game().survey.tongue_of(@site) + step).floor_mod(tongues.size)][0]
     }
     :changes => {
-      wave = @wave_shown() - step
-      if 0 <= wave < @game().world.waves.size { @wave = wave }
+      index = @shown_wave_index() - step
+      if 0 <= index < @game().world.waves.size { @wave_index = index }
     }
   }
 }

@@ -5,13 +5,13 @@ import ./sounds { Habit }
 import ./vocabulary { Meaning }
 import ./words { Step, replayed }
 
-// `wave` is the change's position in the world's record.
-pub type Deed = took_up(wave: Size, habit: Habit) | borrowed(meaning: Meaning, lender: Site)
+// `wave_index` is a position in `World.waves`.
+pub type Deed = took_up(wave_index: Size, habit: Habit) | borrowed(meaning: Meaning, lender: Site)
 
 // Something that the village at `site` did.
 pub data Event { year: Int, site: Site, deed: Deed }
 
-// The history that the events leave a village's word with. A change that the village takes up is
+// The history that the events leave a village's word with. A habit that the village takes up is
 // listed just if the word matches it at that moment, and a loan brings the lender's history.
 pub spec fn history_after(
   events: [Event],
@@ -32,6 +32,8 @@ pub spec fn history_after(
   }
 }
 
-pub spec fn times_taken_up(events: [Event], site: Site, wave: Int) -> Int {
-  events.count(event => event.site == site and event.deed is :took_up(taken, _) and taken == wave)
+pub spec fn times_taken_up(events: [Event], site: Site, wave_index: Int) -> Int {
+  events.count(
+    event => event.site == site and event.deed is :took_up(taken, _) and taken == wave_index
+  )
 }

@@ -7,7 +7,7 @@ import ./turn { is_turn }
 import ./vocabulary { Meaning, word_count }
 import ./world { Wave, World }
 
-// Visitors can catch a change only while it's still new in the village that they meet.
+// Visitors can catch a habit only while it's still new in the village that they meet.
 pub const catching_years = 100
 
 // Each is the chance in one turn, and the last two are for each unit of traffic.
@@ -21,7 +21,7 @@ pub fn traffic(world: World, a: Site, b: Site) -> Int {
   1 + [a, b].count(site => world.has(:market(site)))
 }
 
-// A change never moves on in the turn that it arrives, so the player can always stop a ferry first.
+// A habit never moves on in the turn that it arrives, so the player can always stop a ferry first.
 pub fn is_catching(wave: Wave, site: Site, year: Int) -> Bool {
   claim if result { wave.had_reached(site, year) }
 

@@ -42,7 +42,7 @@ pub type Game {
   claim every method except [toggle] {
     identical(@world.works, old @world.works) and @coins >= old @coins
   }
-  // Only a turn moves time, alters a word or spreads a change.
+  // Only a turn moves time, alters a word or spreads a habit.
   claim every method except [pass_turn] { @world.is_same_but_for_works(old @world) }
 
 pub fn Game.new(vocabulary: Vocabulary, aim: Aim, take rng: Rng) -> Game {

@@ -90,7 +90,7 @@ fn will_be_catching(app: App, wave: Wave, site: Site) -> Bool {
 
 fn change_caption(app: App, site: Site) -> Caption {
   unreached = Caption { text: "not here", color: unreached_color }
-  wave = app.game().world.waves.get(app.wave_shown()) else return unreached
+  wave = app.game().world.waves.get(app.shown_wave_index()) else return unreached
   arrival = wave.arrival(site) else return unreached
   Caption {
     text: arrival.teacher?.title else "began",
@@ -105,7 +105,7 @@ fn changes_panel(app: App) {
   ui.panel("Sound changes, and who caught them", width: :fill, height: :fill, () => {
     if waves.is_empty() { return ui.label("No sound has changed yet.") }
 
-    chosen = waves.size - 1 - app.wave_shown()
+    chosen = waves.size - 1 - app.shown_wave_index()
     var is_chosen_shortened = false
     rows_around(chosen, waves.size, (index, width) => {
       wave = waves[waves.size - 1 - index]
@@ -118,7 +118,10 @@ fn changes_panel(app: App) {
 
     // A name that's wider than the panel spreads to the left, over the next one's border.
     if is_chosen_shortened {
-      ui.overlay(:below, () => ui.label(" {waves[app.wave_shown()].habit} ", style: chosen_style))
+      ui.overlay(
+        :below,
+        () => ui.label(" {waves[app.shown_wave_index()].habit} ", style: chosen_style),
+      )
     }
   })
 }

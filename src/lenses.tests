@@ -61,7 +61,7 @@ test "the lens of changes shows where one began, and who taught it to whom" {
 
   _ = player.press("n".repeat(40) + "\t\t\t")
   waves = copy player.app.game().world.waves
-  expect player.app.wave == waves.size - 1
+  expect player.app.wave_index == waves.size - 1
 
   screen = player.press(down.repeat(100))
   expect screen.contains("{waves[0].habit}") and map_in(screen).contains("began {waves[0].year}")

@@ -108,7 +108,7 @@ test "Esc leaves a page before it leaves the past, and doesn't stop the clock in
 test "the arrows move from the change that stands in for a later one" {
   var player = Player(year: 300)
   _ = player.press("\t\t<<" + down)
-  expect player.app.wave == player.app.game().world.waves.size - 2
+  expect player.app.wave_index == player.app.game().world.waves.size - 2
 }
 
 test "every earlier year shows the screen that it arrived with, and looking alters nothing" {
@@ -167,5 +167,5 @@ test "playing on from the year of the verdict doesn't repeat it" {
 test "a change that was chosen in the lost years is forgotten" {
   var player = Player(year: 300)
   _ = player.press("\t\t<<ry")
-  expect player.app.wave == player.app.game().world.waves.size - 1
+  expect player.app.wave_index == player.app.game().world.waves.size - 1
 }

@@ -42,7 +42,7 @@ fn work_row(app: App, key: Str, title: Str, work: Work, note: Str = "") {
   )
 }
 
-// The notice, if there is one, or else the newest sound change.
+// The notice, if there is one, or else the newest habit.
 pub fn news(app: App, columns: Int) {
   if app.board.notice is some(notice) {
     hinted = notice.with_hint()

@@ -56,7 +56,7 @@ pub fn is_shown_as(whole: Str, shown: Str) -> Bool {
   shown == whole or (shown.strip_suffix("…") is some(start) and whole.starts_with(start))
 }
 
-// Checks that `shown` ends in the change's whole number, and returns the wording before that.
+// Checks that `shown` ends in the habit's whole number, and returns the wording before that.
 pub fn wording_in(shown: Str, habit: Habit) -> Text {
   number = if habit.number == 1 { "" } else { " ({habit.number})" }
   wording = shown.trim_suffix(number)

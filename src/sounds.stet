@@ -1,4 +1,11 @@
 // Sounds, and what a sound change does to a spelling. Each letter stands for one sound.
+//
+// What the player calls a sound change is three types here, each of which holds the one before:
+//
+//   Change      A rule for respelling words, such as "p → f at the start". It can begin many times.
+//   Habit       One beginning of a Change, with a name that's unique in its game, such as
+//               "p → f at the start (2)". A word's history lists these.
+//   world.Wave  A Habit and its spread: where and when it began, and who caught it from whom.
 
 pub type Spelling = List<Char> where it.size > 0
 
@@ -86,8 +93,8 @@ pub Change is Shown {
   }
 }
 
-// One beginning of a change. `number` counts the game's beginnings of that change, from 1.
-// It's narrow because every step of every history holds one.
+// `number` counts the game's beginnings of that change, from 1. It's narrow because every step of
+// every history holds one.
 pub data Habit { change: Change, number: u32 }
 
 // What its name has after the change's wording.

@@ -108,7 +108,7 @@ pub fn Timeline.take_back(edit self) -> Work? {
 
   claim identical(@arrivals, old @arrivals)
 
-  // It alters no word, no record of a change and no year.
+  // It alters no word, no wave and no year.
   claim @present.world.is_same_but_for_works(old @present.world)
 
   turn = @present_turn()

@@ -14,7 +14,7 @@ pub spec fn is_turn(before: World, after: World) -> Bool {
     and altered_words_say_why(before, after)
 }
 
-// No change is forgotten or rewritten. One that's new has reached only the village where it began.
+// No wave is forgotten or rewritten. One that's new has reached only the village where it began.
 spec fn changes_spread_by_contact(before: World, after: World) -> Bool {
   before.waves.size <= after.waves.size and every index, wave in after.waves {
     if index < before.waves.size {
@@ -26,7 +26,7 @@ spec fn changes_spread_by_contact(before: World, after: World) -> Bool {
   }
 }
 
-// A village that has caught the change this year met one where it was catching as the turn began.
+// A village that has caught the habit this year met one where it was catching as the turn began.
 spec fn has_spread(earlier: Wave, wave: Wave, before: World, year: Int) -> Bool {
   wave.continues(earlier) and every site: Site {
     wave.arrival(site) == earlier.arrival(site)
@@ -40,8 +40,8 @@ spec fn has_spread(earlier: Wave, wave: Wave, before: World, year: Int) -> Bool 
   }
 }
 
-// World's claims say that the events decide every word, and that the changes among them are just
-// those in the record. So a turn alters words only by the changes that it records, and by loans
+// World's claims say that the events decide every word, and that the habits among them are just
+// those in the record. So a turn alters words only by the habits that it records, and by loans
 // between villages in contact.
 spec fn words_follow_events(before: World, after: World) -> Bool {
   before.events.is_prefix_of(after.events) and every at in before.events.size..after.events.size {

@@ -57,8 +57,8 @@ pub fn Word.new(ancestor: Spelling) -> Word {
   Word { ancestor: Frozen.of(ancestor), trail: Frozen.of(Trail.start), spelling: ancestor }
 }
 
-// It's the same word as `before`, respelled by the change. Its history has gained that change if it
-// matched, and nothing else.
+// It's the same word as `before`, respelled by the habit's change. Its history has gained the habit
+// if that matched, and nothing else.
 pub spec fn Word.has_undergone(self, before: Word, habit: Habit, site: Site, year: Int) -> Bool {
   step = Step { year, site, cause: :changed(habit) }
   @ancestor == before.ancestor

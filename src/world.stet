@@ -11,16 +11,16 @@ pub const years_per_turn = 5
 // Something that the player can open and close.
 pub type Work = ferry(Lane) | market(Site) | school(Site)
 
-// When a village took up a change, and from whom. There's no teacher where the change began.
+// When a village took up a habit, and from whom. There's no teacher where the habit began.
 pub data Arrival { year: Int, teacher: Site? }
 
-// A sound change, and how far it has spread.
+// A habit, and how far it has spread.
 pub data Wave { habit: Habit, origin: Site, year: Int, arrivals: [Arrival?; site_count] }
 
 pub fn Wave.arrival(self, site: Site) -> Arrival? { @arrivals[Int(site)] }
 pub fn Wave.has_reached(self, site: Site) -> Bool { @arrival(site) is not none }
 
-// The change began in one village, and each other that has it got it from one that had it in an
+// The habit began in one village, and each other that has it got it from one that had it in an
 // earlier year. So going from teacher to teacher always leads back to where it began.
 spec fn Wave.leads_back_to_origin(self) -> Bool {
   @arrival(@origin) == Arrival { year: @year, teacher: none } and every site: Site {
@@ -30,17 +30,17 @@ spec fn Wave.leads_back_to_origin(self) -> Bool {
   }
 }
 
-// The village had the change before `year`.
+// The village had the habit before `year`.
 pub spec fn Wave.had_reached(self, site: Site, year: Int) -> Bool {
   @arrival(site) is some(arrival) and arrival.year < year
 }
 
-// It's the same change, by the same name and from the same beginning.
+// It's the same habit, by the same name and from the same beginning.
 pub spec fn Wave.continues(self, earlier: Wave) -> Bool {
   @habit == earlier.habit and @origin == earlier.origin and @year == earlier.year
 }
 
-// Changes that read alike are numbered from 1, in the order in which they began.
+// The habits of one change are numbered from 1, in the order in which they began.
 spec fn are_numbered_in_order(waves: [Frozen<Wave>]) -> Bool {
   every index, wave in waves {
     wave.habit.number == waves[..=index].count(other => other.habit.change == wave.habit.change)
@@ -58,7 +58,7 @@ proof fn numbers_are_within_count(waves: [Frozen<Wave>], change: Change) {
 
 type Speech = List<Frozen<Word>> where it.size == word_count
 
-// A copy shares the words and changes that it hasn't altered, since one is kept for every year.
+// A copy shares the words and waves that it hasn't altered, since one is kept for every year.
 pub type World {
   pub readonly year: Int = 0,
   pub readonly vocabulary: Frozen<Vocabulary>,
@@ -74,7 +74,7 @@ pub type World {
   claim every method { @vocabulary == old @vocabulary }
   claim every wave in @waves { wave.leads_back_to_origin() }
   claim are_numbered_in_order(@waves)
-  // No two changes have the same name.
+  // No two habits have the same name.
   claim every index, wave in @waves {
     every earlier in 0..index { @waves[earlier].habit != wave.habit }
   }
@@ -83,21 +83,21 @@ pub type World {
     @speech[Int(site)][meaning].steps()
       == history_after(@events, @vocabulary[meaning].spelling, site, meaning)
   }
-  // A village has taken up each change that it's recorded as having exactly once, and no other.
-  claim every site: Site, wave: Size {
-    times_taken_up(@events, site, wave)
-      == if wave < @waves.size and @waves[wave].has_reached(site) { 1 } else { 0 }
+  // A village has taken up each habit that it's recorded as having exactly once, and no other.
+  claim every site: Site, wave_index: Size {
+    times_taken_up(@events, site, wave_index)
+      == if wave_index < @waves.size and @waves[wave_index].has_reached(site) { 1 } else { 0 }
   }
-  // What it took up is the change in the record, by that name and in the year that the record
+  // What it took up is the habit in the record, by that name and in the year that the record
   // gives.
   claim every event in @events {
-    if event.deed is :took_up(wave, habit) {
-      wave < @waves.size
-        and @waves[wave].habit == habit
-        and @waves[wave].arrival(event.site)?.year == event.year
+    if event.deed is :took_up(wave_index, habit) {
+      wave_index < @waves.size
+        and @waves[wave_index].habit == habit
+        and @waves[wave_index].arrival(event.site)?.year == event.year
     }
   }
-  // Opening and closing things, or time alone, never alters a word or spreads a change.
+  // Opening and closing things, or time alone, never alters a word or spreads a habit.
   claim every method except [start_change, pass_on, lend] {
     @speech == old @speech and @waves == old @waves and @events == old @events
   }
@@ -142,7 +142,7 @@ pub fn World.are_in_contact(self, a: Site, b: Site) -> Bool {
   a.has_path_to(b) or Lane.all.any(lane => lane.joins(a, b) and @has(:ferry(lane)))
 }
 
-// Every word at `site` has undergone the change, and every other village's words are as they were.
+// Every word at `site` has undergone the habit, and every other village's words are as they were.
 spec fn has_taken_up(before: World, after: World, site: Site, habit: Habit) -> Bool {
   every village: Site, meaning: Meaning {
     if village == site {
@@ -156,7 +156,7 @@ spec fn has_taken_up(before: World, after: World, site: Site, habit: Habit) -> B
 pub fn World.start_change(edit self, site: Site, change: Change) {
   claim @waves.last() is some(begun) and has_taken_up(old self, self, site, begun.habit)
 
-  // The record gains one change, which only this village has, and the older ones are as they were.
+  // The record gains one wave, which only this village has, and the older ones are as they were.
   claim @waves.size == (old @waves).size + 1 and (old @waves).is_prefix_of(@waves)
   claim @waves.last() is some(begun)
     and begun.habit.change == change
@@ -166,7 +166,7 @@ pub fn World.start_change(edit self, site: Site, change: Change) {
 
   habit = Habit { change, number: u32(1 + @waves.count(earlier => earlier.habit.change == change)) }
 
-  // Its number is higher than that of any change that reads like it.
+  // Its number is higher than that of any other habit of this change.
   proof numbers_are_within_count(@waves, change)
 
   var wave = Wave { habit, origin: site, year: @year, arrivals: [none; site_count] }
@@ -176,19 +176,19 @@ pub fn World.start_change(edit self, site: Site, change: Change) {
   take_up(edit @speech[Int(site)], habit, site, @year)
 }
 
-// `wave` is a position in `waves`.
-pub fn World.pass_on(edit self, wave: Size, teacher: Site, learner: Site) {
-  require wave < @waves.size
+pub fn World.pass_on(edit self, wave_index: Size, teacher: Site, learner: Site) {
+  require wave_index < @waves.size
   proved require @are_in_contact(teacher, learner)
-  proved require @waves[wave].had_reached(teacher, @year) and not @waves[wave].has_reached(learner)
-  claim has_taken_up(old self, self, learner, (old @waves)[wave].habit)
+  proved require @waves[wave_index].had_reached(teacher, @year)
+    and not @waves[wave_index].has_reached(learner)
+  claim has_taken_up(old self, self, learner, (old @waves)[wave_index].habit)
 
   // The record gains this one arrival, and is otherwise as it was.
   claim @waves.size == (old @waves).size
   claim every index, earlier in old @waves {
     @waves[index].continues(earlier) and every site: Site {
       @waves[index].arrival(site)
-        == if index == wave and site == learner {
+        == if index == wave_index and site == learner {
           Arrival { year: @year, teacher }
         } else {
           earlier.arrival(site)
@@ -197,10 +197,10 @@ pub fn World.pass_on(edit self, wave: Size, teacher: Site, learner: Site) {
   }
 
   arrival = Arrival { year: @year, teacher }
-  @waves[wave].edit_value(record => { record.arrivals[Int(learner)] = arrival })
-  habit = @waves[wave].habit
+  @waves[wave_index].edit_value(record => { record.arrivals[Int(learner)] = arrival })
+  habit = @waves[wave_index].habit
   @events =
-    proof_only(@events + [Event { year: @year, site: learner, deed: :took_up(wave, habit) }])
+    proof_only(@events + [Event { year: @year, site: learner, deed: :took_up(wave_index, habit) }])
   take_up(edit @speech[Int(learner)], habit, learner, @year)
 }
 
