@@ -37,11 +37,8 @@ pub type Happening =
 fn Notice.after(self, happening: Happening) -> Notice? {
   match happening {
     :time_up | :year_chosen | :past_turn(:key, _) => none
-    :past_turn(:clock, reaches_present) => if reaches_present and self is :in_past {
-      none
-    } else {
-      self
-    }
+    :past_turn(:clock, reaches_present) if reaches_present and self is :in_past => none
+    :past_turn(:clock, _) => self
     :new_turn => if self is :move_made(text) { Notice.plain(text) } else { self }
   }
 }
