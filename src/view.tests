@@ -2,7 +2,7 @@ import system { FakeDisk }
 import ./chart { Site }
 import ./game { Aim }
 import ./playing { Player, left, right, up }
-import ./screens { header_in }
+import ./screens { header_in, history_in, map_in }
 
 with Fs, Disk, FileInfo, FileControl = FakeDisk.new()
 
@@ -73,4 +73,27 @@ test "- slows the pace as far as the slowest, and = quickens it as far as the fa
   expect header_in(player.press()).starts_with("Year 10 ▸ ")
   expect header_in(player.press("=")).starts_with("Year 10 ▸▸ ")
   expect header_in(player.press("====")).starts_with("Year 10 ▸▸▸▸ ")
+}
+
+test "the first game in README.md goes as it says" {
+  var player = Player()
+  expect map_in(player.press("++ ")).count(" lošo") == 10
+  player.wait(20s)
+  expect player.press().contains("You lose.") and player.press().contains("have 9 tongues")
+  expect history_in(player.press("\rh")) == [
+    "Settlers lošo the ancestor",
+    "175 Dune ložo š → ž between vowels",
+    "265 Dune löžo o → ö as first vowel (2)",
+    "400 Dune löžö o → ö everywhere",
+    "480 Dune nöžö l → n at the start",
+    "585 Dune nöž ö lost as a weak ending",
+    "630 Brine nöž borrowed from Dune",
+    "725 Brine löž n → l everywhere (2)",
+    "790 Brine röž l → r everywhere",
+    "795 Alder röž borrowed from Brine",
+    "920 Alder aröž r → ar at the start",
+  ]
+
+  _ = player.press("qy")
+  expect player.session.has_quit()
 }
